@@ -1,0 +1,76 @@
+// These tests run the real main on a simulated network, disk and clock.
+import server/scenarios {
+  checkpoint, power_loss, send_sigterm, set_disk_fault, start, udp_connect_to, wait, write_bytes,
+}
+
+with scenarios
+
+fn with_server(scenario: fn()) {
+  scenarios.run(main, settings: ["--listen", "127.0.0.1:8090"], scenario)
+}
+
+// Sends one datagram, and returns the reply, which is empty if there wasn't one.
+fn send(request: Str, client: Str = "client") -> Text {
+  udp_connect_to(client, 8090)
+  write_bytes(client, request, 15s).bytes().utf8_lossy().trim_end()
+}
+
+test "a packet is stored once, and a different one can't take its number" {
+  with_server(() => {
+    expect send("DATA kite 0 0 0.5 10 20") == "OK DATA kite 0 stored"
+    expect send("DATA kite 0 0.0 0.50 10.0 20\n") == "OK DATA kite 0 duplicate"
+    expect send("DATA kite 0 0 0.5 10 21") == "ERR DATA kite 0 conflict"
+    expect send("DATA other 0 0 0.5 10 21") == "OK DATA other 0 stored"
+  })
+}
+
+test "a bad request gets an error, and anything else gets no reply" {
+  with_server(() => {
+    expect send("DATA kite 0 0 0 10") == "ERR DATA invalid spacing"
+    expect send("ERR DATA invalid spacing") == ""
+    expect send("OK DATA kite 0 stored") == ""
+    expect send(" ") == ""
+  })
+}
+
+test "a confirmed packet survives a power failure" {
+  with_server(() => {
+    expect send("DATA kite 0 0 1 10") == "OK DATA kite 0 stored"
+    power_loss()
+    start([])
+    expect send("DATA kite 0 0 1 10") == "OK DATA kite 0 duplicate"
+  })
+}
+
+test "a packet that can't be saved isn't confirmed" {
+  with_server(() => {
+    set_disk_fault(:full)
+    expect send("DATA kite 0 0 1 10") == "ERR DATA kite 0 down"
+    set_disk_fault(:ok)
+    expect send("DATA kite 0 0 1 10") == "OK DATA kite 0 stored"
+  })
+}
+
+test "a shutdown saves the packets that the server has read" {
+  with_server(() => {
+    set_disk_fault(:slow(1s))
+    since = checkpoint()
+    _ = tasks.all(
+      () => send("DATA kite 0 0 1 10", "first"),
+      () => {
+        wait(100ms)
+        send("DATA kite 1 1 1 10", "second")
+      },
+      () => {
+        wait(200ms)
+        send_sigterm()
+      },
+    )
+    expect since.exit_codes() == [0]
+
+    set_disk_fault(:ok)
+    start([])
+    expect send("DATA kite 0 0 1 10") == "OK DATA kite 0 duplicate"
+    expect send("DATA kite 1 1 1 10") == "OK DATA kite 1 duplicate"
+  })
+}

@@ -1,0 +1,48 @@
+// Parses a datagram into a request. README.md describes the protocol.
+import ./packets { Newtons, Packet, Sequence, Spacing, Tension, Time }
+import ./state { FlightName, Message }
+
+type Seconds = Decimal(9)
+
+pub table Verb | word: Str {
+  data         | "DATA"
+}
+
+pub data Request { flight: FlightName, message: Message }
+
+// The part of a request that's wrong.
+pub type Invalid = arguments | flight | sequence | start | spacing | samples
+
+// Returns none for a datagram that isn't meant for this server.
+pub fn verb_of(datagram: [u8]) -> Verb? {
+  word = try datagram.words().first()
+  Verb.all.first_where(verb => verb.word.bytes == word)
+}
+
+pub fn parse(verb: Verb, datagram: [u8]) -> Request fails Invalid {
+  words = (datagram.utf8() else fail :arguments).words().list()
+  [_, name, ..] = words[..] else fail :arguments
+  flight = FlightName.of(name) else fail :flight
+  match verb {
+    :data => Request { flight, message: :packet(parse_packet(words[2..])) }
+  }
+}
+
+fn parse_packet(words: [Str]) -> Packet fails Invalid {
+  [sequence_word, start_word, spacing_word, ..] = words else fail :arguments
+  sequence = parse_sequence(sequence_word) else fail :sequence
+  start = parse_time(start_word) else fail :start
+  spacing = Spacing.of(parse_time(spacing_word) else fail :spacing) else fail :spacing
+
+  var samples = List<Tension>()
+  for word in words[3..] { samples.push(parse_tension(word) else fail :samples) }
+  if not 1 <= samples.size <= packets.max_samples { fail :samples }
+  if start + (samples.size - 1) * spacing > packets.max_time { fail :start }
+  Packet { sequence, start, spacing, samples }
+}
+
+fn parse_sequence(word: Str) -> Sequence? { Sequence.of(try word.parse_digits(10)) }
+
+fn parse_time(word: Str) -> Time? { Time.of((try Seconds.read(word)).units) }
+
+fn parse_tension(word: Str) -> Tension? { Tension.of(try Newtons.read(word)) }

@@ -1,0 +1,26 @@
+fn parsed(text: Str) -> Request { parse(verb_of(text) else panic("no verb"), text) }
+
+test "times are read in seconds, and tensions in newtons" {
+  packet = Packet { sequence: 7, start: 1_500_000_000, spacing: 333_333, samples: [410.125, -0.5] }
+  expect parsed("DATA kite-1 7 1.5 0.000333333 410.125 -0.5\n")
+    == Request { flight: "kite-1", message: :packet(packet) }
+}
+
+test "a packet is refused for the part that's wrong" {
+  expect parsed("DATA") fails :arguments
+  expect parsed("DATA kite 0 0") fails :arguments
+  expect parsed("DATA a/b 0 0 1 5") fails :flight
+  expect parsed("DATA {"k".repeat(65)} 0 0 1 5") fails :flight
+  expect parsed("DATA kite {each("-1", "1.0", "4294967296")} 0 1 5") fails :sequence
+  expect parsed("DATA kite 0 {each("-1", "0.0000000001", "4000000001", "1e99")} 1 5") fails :start
+  expect parsed("DATA kite 0 4000000000 1 5 5") fails :start
+  expect parsed("DATA kite 0 0 {each("0", "-1", "86401")} 5") fails :spacing
+  expect parsed("DATA kite 0 0 1 {each("", "5 NaN", "0.0001", "1000000001")}") fails :samples
+  expect parsed("DATA kite 0 0 1{" 5".repeat(1001)}") fails :samples
+}
+
+test "no datagram makes the parser panic" (verb: Verb, words: List<Text>, noise: List<u8>) {
+  _ = parse(verb, "{verb.word} kite {words.join(" ")}") catch _ {}
+  _ = parse(verb, noise) catch _ {}
+  _ = verb_of(noise)
+}
