@@ -74,3 +74,17 @@ test "a shutdown saves the packets that the server has read" {
     expect send("DATA kite 1 1 1 10") == "OK DATA kite 1 duplicate"
   })
 }
+
+test "a duplicate isn't counted, and a packet that runs backward puts the flight in dispute" {
+  with_server(() => {
+    expect send("STATUS kite") == "ERR STATUS kite no_such_flight"
+    expect send("DATA kite 2 10 1 5 6") == "OK DATA kite 2 stored"
+    expect send("DATA kite 0 0 1 5 6 7") == "OK DATA kite 0 stored"
+    expect send("DATA kite 2 10 1 5 6") == "OK DATA kite 2 duplicate"
+    expect send("STATUS kite") == "OK STATUS kite open packets=2 readings=5"
+
+    expect send("DATA kite 1 {each("2", "9")} 1 5 6") == "ERR DATA kite 1 conflict"
+    expect send("DATA kite 1 3 1 5 6") == "OK DATA kite 1 stored"
+    expect send("STATUS kite") == "OK STATUS kite disputed packets=3 readings=7"
+  })
+}

@@ -18,3 +18,29 @@ pub type Tension = Newtons where -1_000_000_000 <= it <= 1_000_000_000
 
 pub data Packet { sequence: Sequence, start: Time, spacing: Spacing, samples: List<Tension> }
   where 1 <= samples.size <= max_samples and start + (samples.size - 1) * spacing <= max_time
+
+pub fn Packet.time_of(self, index: Int) -> Time {
+  require 0 <= index < @samples.size
+
+  @start + index * @spacing
+}
+
+pub fn Packet.last_time(self) -> Time { @time_of(@samples.size - 1) }
+
+// Whether one sensor could have sent `packet` between its nearest neighbors by number. Readings
+// go forward in time, so each packet that's missing in between needs a nanosecond of its own. The
+// spacings don't matter, since the rate may change from any packet to the next.
+pub fn fits_between(before: Packet?, packet: Packet, after: Packet?) -> Bool {
+  fits_before = if before is some(earlier) {
+    earlier.can_precede(packet)
+  } else {
+    packet.start >= packet.sequence
+  }
+
+  fits_after = if after is some(later) { packet.can_precede(later) } else { true }
+  fits_before and fits_after
+}
+
+fn Packet.can_precede(self, later: Packet) -> Bool {
+  0 < later.sequence - @sequence <= later.start - @last_time()
+}

@@ -6,12 +6,23 @@ type Seconds = Decimal(9)
 
 pub table Verb | word: Str {
   data         | "DATA"
+  status       | "STATUS"
 }
 
-pub data Request { flight: FlightName, message: Message }
+pub type Query = status
+pub type Action = report(Message) | ask(Query)
+pub data Request { flight: FlightName, action: Action }
 
 // The part of a request that's wrong.
 pub type Invalid = arguments | flight | sequence | start | spacing | samples
+
+// Replies can be lost, repeated and reordered too, so each one begins with this.
+pub fn Request.subject(self) -> Text {
+  match @action {
+    :report(:packet(packet)) => "DATA {@flight} {packet.sequence}"
+    :ask(:status) => "STATUS {@flight}"
+  }
+}
 
 // Returns none for a datagram that isn't meant for this server.
 pub fn verb_of(datagram: [u8]) -> Verb? {
@@ -23,8 +34,13 @@ pub fn parse(verb: Verb, datagram: [u8]) -> Request fails Invalid {
   words = (datagram.utf8() else fail :arguments).words().list()
   [_, name, ..] = words[..] else fail :arguments
   flight = FlightName.of(name) else fail :flight
+  Request { flight, action: parse_action(verb, words[2..]) }
+}
+
+fn parse_action(verb: Verb, words: [Str]) -> Action fails Invalid {
   match verb {
-    :data => Request { flight, message: :packet(parse_packet(words[2..])) }
+    :data => :report(:packet(parse_packet(words)))
+    :status => if words.is_empty() { :ask(:status) } else { fail :arguments }
   }
 }
 

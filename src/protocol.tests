@@ -3,7 +3,7 @@ fn parsed(text: Str) -> Request { parse(verb_of(text) else panic("no verb"), tex
 test "times are read in seconds, and tensions in newtons" {
   packet = Packet { sequence: 7, start: 1_500_000_000, spacing: 333_333, samples: [410.125, -0.5] }
   expect parsed("DATA kite-1 7 1.5 0.000333333 410.125 -0.5\n")
-    == Request { flight: "kite-1", message: :packet(packet) }
+    == Request { flight: "kite-1", action: :report(:packet(packet)) }
 }
 
 test "a packet is refused for the part that's wrong" {

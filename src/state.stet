@@ -14,7 +14,18 @@ pub type Message = packet(Packet)
 // A conflict is a message that contradicts an earlier one.
 pub type Receipt = stored | duplicate | conflict
 
-pub type State { packets: store.Table<(Text, Sequence), Packet, store.OnDisk> = store.Table() }
+pub data Flight {
+  packets: Size = 0,
+  readings: Size = 0,
+
+  // After a conflict, there's no telling which of the sensor's messages were right.
+  is_disputed: Bool = false,
+}
+
+pub type State {
+  flights: store.Table<Text, Flight> = store.Table(),
+  packets: store.Table<(Text, Sequence), Packet, store.OnDisk> = store.Table(),
+}
 
 pub State is store.Tables
 
@@ -25,20 +36,41 @@ pub State is saved_state.Stored {
   fn rules(before: State, after: State, edit tx: saved_state.Tx) {
     packets_are_fixed = after.packets.all_old_rows(before.packets, _ => false)
     tx.guard_rule("a packet is never changed or removed", packets_are_fixed)
+
+    disputes_last = after.flights.all_changes(before.flights, (_, was, now) => {
+      was?.is_disputed != true or now?.is_disputed == true
+    })
+
+    tx.guard_rule("a disputed flight stays disputed", disputes_last)
   }
 }
 
+pub fn State.flight(self, name: FlightName) -> Flight? { @flights.get(name) }
+
+// A flight begins with whichever of its messages arrives first.
 pub fn State.receive(edit self, name: FlightName, message: Message) -> Receipt {
-  match message {
-    :packet(packet) => @add_packet(name, packet)
+  var flight = @flights.get(name) else Flight {}
+  receipt = match message {
+    :packet(packet) => @add_packet(name, edit flight, packet)
   }
+
+  if receipt is :conflict { flight.is_disputed = true }
+  if @flights.get(name) != flight { @flights.put(name, flight) }
+  receipt
 }
 
-fn State.add_packet(edit self, name: FlightName, packet: Packet) -> Receipt {
-  if @packets.get((name, packet.sequence)) is some(held) {
+fn State.add_packet(edit self, name: FlightName, edit flight: Flight, packet: Packet) -> Receipt {
+  key = (name, packet.sequence)
+  if @packets.get(key) is some(held) {
     return if held == packet { :duplicate } else { :conflict }
   }
 
-  @packets.insert((name, packet.sequence), packet)
+  before = @packets.all().under(name).before(key).reversed().limit(1).values().pop()
+  after = @packets.all().under(name).after(key).limit(1).values().pop()
+  if not packets.fits_between(before, packet, after) { return :conflict }
+
+  @packets.insert(key, packet)
+  flight.packets += 1
+  flight.readings += packet.samples.size
   :stored
 }

@@ -1,10 +1,15 @@
-// Answers one datagram. A message from the sensor is confirmed only once it's safely on disk.
+// Answers one datagram. A message from the sensor is confirmed only once it's safely on disk, and a
+// query sees only what's on disk.
 import tasks
 import server/rules
-import ./protocol
+import server/store
+import ./protocol { Query, Request }
+import ./queries
 import ./state { database, FlightName, Message }
 
 const save_timeout = 10s
+
+type Outcome = ok(Text) | refused(Text)
 
 // Returns none for anything but a request. Two servers that replied to each other's errors would
 // never stop.
@@ -14,25 +19,37 @@ pub fn reply_to(datagram: [u8]) -> Text? {
     return "ERR {verb.word} invalid {part.name}\n"
   }
 
-  // Replies can be reordered too, so each says which request it answers.
-  subject = match request.message {
-    :packet(packet) => "{verb.word} {request.flight} {packet.sequence}"
+  outcome = carry_out(request) catch e {
+    Log.line("the store failed: {e}")
+    Outcome.refused("down")
   }
 
-  receipt = save(request.flight, request.message) catch e {
-    Log.line("can't save a message: {e}")
-    return "ERR {subject} down\n"
-  }
-
-  match receipt {
-    :stored | :duplicate => "OK {subject} {receipt.name}\n"
-    :conflict => "ERR {subject} conflict\n"
+  match outcome {
+    :ok(answer) => "OK {request.subject()} {answer}\n"
+    :refused(reason) => "ERR {request.subject()} {reason}\n"
   }
 }
 
-// A shutdown waits for this, since the sensor may never send the message again.
-fn save(flight: FlightName, message: Message) -> state.Receipt {
-  tasks.uncanceled(save_timeout, () => {
+fn carry_out(request: Request) -> Outcome {
+  match request.action {
+    :report(message) => save(request.flight, message)
+    :ask(query) => ask(request.flight, query)
+  }
+}
+
+fn save(flight: FlightName, message: Message) -> Outcome {
+  // A shutdown waits for this, since the sensor may never send the message again.
+  receipt = tasks.uncanceled(save_timeout, () => {
     database.change(rules.no_caller(), (draft, _) => draft.receive(flight, message))
   })
+
+  match receipt {
+    :stored | :duplicate => :ok(receipt.name)
+    :conflict => :refused(receipt.name)
+  }
+}
+
+fn ask(flight: FlightName, query: Query) -> Outcome {
+  answer = store.read_state(database.state(), saved => queries.answer(saved, flight, query))
+  :ok(answer else return :refused("no_such_flight"))
 }
