@@ -81,10 +81,35 @@ test "a duplicate isn't counted, and a packet that runs backward puts the flight
     expect send("DATA kite 2 10 1 5 6") == "OK DATA kite 2 stored"
     expect send("DATA kite 0 0 1 5 6 7") == "OK DATA kite 0 stored"
     expect send("DATA kite 2 10 1 5 6") == "OK DATA kite 2 duplicate"
-    expect send("STATUS kite") == "OK STATUS kite open packets=2 readings=5"
+    expect send("STATUS kite") == "OK STATUS kite open packets=2/? readings=5"
 
     expect send("DATA kite 1 {each("2", "9")} 1 5 6") == "ERR DATA kite 1 conflict"
     expect send("DATA kite 1 3 1 5 6") == "OK DATA kite 1 stored"
-    expect send("STATUS kite") == "OK STATUS kite disputed packets=3 readings=7"
+    expect send("STATUS kite") == "OK STATUS kite disputed packets=3/? readings=7"
+  })
+}
+
+test "a flight is complete once its end and all of its packets have arrived, in any order" {
+  with_server(() => {
+    expect send("END kite 2") == "OK END kite 2 stored"
+    expect send("DATA kite 1 5 1 7") == "OK DATA kite 1 stored"
+    expect send("STATUS kite") == "OK STATUS kite incomplete packets=1/2 readings=1"
+    expect send("DATA kite 0 0 1 7") == "OK DATA kite 0 stored"
+    expect send("END kite 2") == "OK END kite 2 duplicate"
+    expect send("STATUS kite") == "OK STATUS kite complete packets=2/2 readings=2"
+  })
+}
+
+test "an end has to agree with the packets, and with an earlier end" {
+  with_server(() => {
+    for name in ["a", "b", "c"] { _ = send("DATA {name} 1 5 1 7") }
+    for name in ["b", "c"] { _ = send("END {name} 2") }
+
+    expect send("END a 1") == "ERR END a 1 conflict"
+    expect send("END b 3") == "ERR END b 3 conflict"
+    expect send("DATA c 2 9 1 7") == "ERR DATA c 2 conflict"
+    expect send("STATUS a") == "OK STATUS a disputed packets=1/? readings=1"
+    expect send("STATUS b") == "OK STATUS b disputed packets=1/2 readings=1"
+    expect send("STATUS c") == "OK STATUS c disputed packets=1/2 readings=1"
   })
 }

@@ -5,12 +5,14 @@
 pub const max_time = 4_000_000_000 * 1_000_000_000
 pub const max_spacing = 86_400 * 1_000_000_000
 pub const max_samples = 1_000
+pub const max_packets = 1 << 32
 
 pub type Time = Int where 0 <= it <= max_time
 pub type Spacing = Int where 1 <= it <= max_spacing
 
 // A flight's packets are numbered 0, 1, 2 and so on, in the order of their times.
-pub type Sequence = Int where 0 <= it < 1 << 32
+pub type Sequence = Int where 0 <= it < max_packets
+pub type PacketCount = Int where 0 <= it <= max_packets
 
 // A slack line can read a little below zero.
 pub type Newtons = Decimal(3)

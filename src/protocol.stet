@@ -1,11 +1,12 @@
 // Parses a datagram into a request. README.md describes the protocol.
-import ./packets { Newtons, Packet, Sequence, Spacing, Tension, Time }
+import ./packets { Newtons, Packet, PacketCount, Sequence, Spacing, Tension, Time }
 import ./state { FlightName, Message }
 
 type Seconds = Decimal(9)
 
 pub table Verb | word: Str {
   data         | "DATA"
+  end          | "END"
   status       | "STATUS"
 }
 
@@ -14,12 +15,13 @@ pub type Action = report(Message) | ask(Query)
 pub data Request { flight: FlightName, action: Action }
 
 // The part of a request that's wrong.
-pub type Invalid = arguments | flight | sequence | start | spacing | samples
+pub type Invalid = arguments | flight | sequence | start | spacing | samples | count
 
 // Replies can be lost, repeated and reordered too, so each one begins with this.
 pub fn Request.subject(self) -> Text {
   match @action {
     :report(:packet(packet)) => "DATA {@flight} {packet.sequence}"
+    :report(:end(total)) => "END {@flight} {total}"
     :ask(:status) => "STATUS {@flight}"
   }
 }
@@ -40,6 +42,10 @@ pub fn parse(verb: Verb, datagram: [u8]) -> Request fails Invalid {
 fn parse_action(verb: Verb, words: [Str]) -> Action fails Invalid {
   match verb {
     :data => :report(:packet(parse_packet(words)))
+    :end => {
+      [count] = words else fail :arguments
+      :report(:end(parse_count(count) else fail :count))
+    }
     :status => if words.is_empty() { :ask(:status) } else { fail :arguments }
   }
 }
@@ -58,6 +64,8 @@ fn parse_packet(words: [Str]) -> Packet fails Invalid {
 }
 
 fn parse_sequence(word: Str) -> Sequence? { Sequence.of(try word.parse_digits(10)) }
+
+fn parse_count(word: Str) -> PacketCount? { PacketCount.of(try word.parse_digits(10)) }
 
 fn parse_time(word: Str) -> Time? { Time.of((try Seconds.read(word)).units) }
 

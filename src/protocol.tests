@@ -19,6 +19,12 @@ test "a packet is refused for the part that's wrong" {
   expect parsed("DATA kite 0 0 1{" 5".repeat(1001)}") fails :samples
 }
 
+test "an end has one count" {
+  expect parsed("END kite 4294967296").action == :report(:end(1 << 32))
+  expect parsed("END kite {each("-1", "x", "4294967297")}") fails :count
+  expect parsed("END kite {each("", "1 2")}") fails :arguments
+}
+
 test "no datagram makes the parser panic" (verb: Verb, words: List<Text>, noise: List<u8>) {
   _ = parse(verb, "{verb.word} kite {words.join(" ")}") catch _ {}
   _ = parse(verb, noise) catch _ {}

@@ -11,6 +11,12 @@ pub fn answer(state: State, name: FlightName, query: Query) -> Text? {
 }
 
 fn status(flight: Flight) -> Text {
-  stage = if flight.is_disputed { "disputed" } else { "open" }
-  "{stage} packets={flight.packets} readings={flight.readings}"
+  expected = if flight.total is some(total) { "{total}" } else { "?" }
+  "{stage(flight)} packets={flight.packets}/{expected} readings={flight.readings}"
+}
+
+fn stage(flight: Flight) -> Str {
+  if flight.is_disputed { return "disputed" }
+  total = flight.total else return "open"
+  if flight.packets == total { "complete" } else { "incomplete" }
 }

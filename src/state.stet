@@ -1,15 +1,16 @@
 // The saved flights, and the rules that every change to them has to follow.
 import server/saved_state
 import server/store
-import ./packets { Packet, Sequence }
+import ./packets { Packet, PacketCount, Sequence }
 
 const name_characters =
   ascii_set_where(c => c is 'a'..='z' | 'A'..='Z' | '0'..='9' | '-' | '_' | '.')
 
 pub type FlightName = Text where 1 <= it.size <= 64 and it.bytes.all(c => name_characters.has(c))
 
-// What the sensor sends.
-pub type Message = packet(Packet)
+// What the sensor sends. The end says how many packets the flight had, which is the only way to
+// know that the last ones are missing. It can arrive before them.
+pub type Message = packet(Packet) | end(PacketCount)
 
 // A conflict is a message that contradicts an earlier one.
 pub type Receipt = stored | duplicate | conflict
@@ -17,6 +18,7 @@ pub type Receipt = stored | duplicate | conflict
 pub data Flight {
   packets: Size = 0,
   readings: Size = 0,
+  total: PacketCount? = none,  // none until the end has arrived
 
   // After a conflict, there's no telling which of the sensor's messages were right.
   is_disputed: Bool = false,
@@ -42,6 +44,12 @@ pub State is saved_state.Stored {
     })
 
     tx.guard_rule("a disputed flight stays disputed", disputes_last)
+
+    ends_are_fixed = after.flights.all_changes(
+      before.flights,
+      (_, was, now) => was?.total is none or now?.total == was?.total,
+    )
+    tx.guard_rule("a flight's end is never changed or removed", ends_are_fixed)
   }
 }
 
@@ -52,6 +60,7 @@ pub fn State.receive(edit self, name: FlightName, message: Message) -> Receipt {
   var flight = @flights.get(name) else Flight {}
   receipt = match message {
     :packet(packet) => @add_packet(name, edit flight, packet)
+    :end(total) => @add_end(name, edit flight, total)
   }
 
   if receipt is :conflict { flight.is_disputed = true }
@@ -65,6 +74,8 @@ fn State.add_packet(edit self, name: FlightName, edit flight: Flight, packet: Pa
     return if held == packet { :duplicate } else { :conflict }
   }
 
+  if flight.total is some(total) and packet.sequence >= total { return :conflict }
+
   before = @packets.all().under(name).before(key).reversed().limit(1).values().pop()
   after = @packets.all().under(name).after(key).limit(1).values().pop()
   if not packets.fits_between(before, packet, after) { return :conflict }
@@ -72,5 +83,17 @@ fn State.add_packet(edit self, name: FlightName, edit flight: Flight, packet: Pa
   @packets.insert(key, packet)
   flight.packets += 1
   flight.readings += packet.samples.size
+  :stored
+}
+
+fn State.add_end(self, name: FlightName, edit flight: Flight, total: PacketCount) -> Receipt {
+  if flight.total is some(held) {
+    return if held == total { :duplicate } else { :conflict }
+  }
+
+  latest = @packets.all().under(name).reversed().limit(1).values().pop()
+  if latest is some(packet) and packet.sequence >= total { return :conflict }
+
+  flight.total = total
   :stored
 }

@@ -1,0 +1,40 @@
+// These tests break each rule in `State.rules` on purpose, which `receive` never does.
+
+// Returns whether the rules allow this edit of a flight that has a packet, an end and a dispute.
+fn is_allowed(make_edit: fn(edit State)) -> Bool {
+  var before = State {}
+  for message in [Message.packet(packet(0)), :end(2), :end(3)] {
+    _ = before.receive("kite", message)
+  }
+
+  var after = copy before, tx = saved_state.fake_tx("", Moment.epoch())
+  make_edit(edit after)
+  saved_state.run_rules(before, after, edit tx)
+  tx.broken_rule is none
+}
+
+fn packet(sequence: Sequence) -> Packet {
+  Packet { sequence, start: sequence, spacing: 1, samples: [5] }
+}
+
+test "a packet can be added, but not changed or removed" {
+  expect is_allowed(state => { _ = state.receive("kite", :packet(packet(1))) })
+  expect not is_allowed(state => state.packets.put(("kite", 0), Packet {
+    ..packet(0),
+    samples: [6],
+  }))
+
+  expect not is_allowed(state => state.packets.remove(("kite", 0)))
+}
+
+test "an end or a dispute can't be undone" {
+  expect not is_allowed(state => {
+    _ = state.flights.update("kite", flight => { flight.total = 3 })
+  })
+
+  expect not is_allowed(state => {
+    _ = state.flights.update("kite", flight => { flight.is_disputed = false })
+  })
+
+  expect not is_allowed(state => state.flights.remove("kite"))
+}
