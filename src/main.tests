@@ -113,3 +113,14 @@ test "an end has to agree with the packets, and with an earlier end" {
     expect send("STATUS c") == "OK STATUS c disputed packets=1/2 readings=1"
   })
 }
+
+test "a peak is only a lower bound until a late packet fills the gap" {
+  with_server(() => {
+    _ = send("DATA kite 0 0 1 100 120 110")
+    _ = send("DATA kite 2 3 0.5 640 300")
+    expect send("PEAK kite 1 3") == "OK PEAK kite 1 3 unknown lower_bound=640 at=3 reason=missing"
+
+    _ = send("DATA kite 1 2.1 0.01 500 812.5 700")
+    expect send("PEAK kite 1 3") == "OK PEAK kite 1 3 exact peak=812.5 at=2.11"
+  })
+}

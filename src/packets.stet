@@ -18,16 +18,18 @@ pub type PacketCount = Int where 0 <= it <= max_packets
 pub type Newtons = Decimal(3)
 pub type Tension = Newtons where -1_000_000_000 <= it <= 1_000_000_000
 
+pub data Reading { time: Time, tension: Tension }
+
 pub data Packet { sequence: Sequence, start: Time, spacing: Spacing, samples: List<Tension> }
   where 1 <= samples.size <= max_samples and start + (samples.size - 1) * spacing <= max_time
 
-pub fn Packet.time_of(self, index: Int) -> Time {
+pub fn Packet.reading(self, index: Int) -> Reading {
   require 0 <= index < @samples.size
 
-  @start + index * @spacing
+  Reading { time: @start + index * @spacing, tension: @samples[index] }
 }
 
-pub fn Packet.last_time(self) -> Time { @time_of(@samples.size - 1) }
+pub fn Packet.last_time(self) -> Time { @reading(@samples.size - 1).time }
 
 // Whether one sensor could have sent `packet` between its nearest neighbors by number. Readings
 // go forward in time, so each packet that's missing in between needs a nanosecond of its own. The

@@ -2,7 +2,7 @@ fn packet(sequence: Sequence, start: Time, spacing: Spacing = 10) -> Packet {
   Packet { sequence, start, spacing, samples: [1, 2, 3] }
 }
 
-expect packet(0, 100, spacing: 7).time_of(1) == 107
+expect packet(0, 100, spacing: 7).reading(1) == Reading { time: 107, tension: 2 }
 expect packet(0, 100, spacing: 7).last_time() == 114
 
 test "the next packet may start at any time after the last reading" {

@@ -1,6 +1,8 @@
-// Parses a datagram into a request. README.md describes the protocol.
+// Parses a datagram into a request, and writes the numbers in a reply. README.md describes the
+// protocol.
 import ./packets { Newtons, Packet, PacketCount, Sequence, Spacing, Tension, Time }
 import ./state { FlightName, Message }
+import ./timeline { Window }
 
 type Seconds = Decimal(9)
 
@@ -8,14 +10,15 @@ pub table Verb | word: Str {
   data         | "DATA"
   end          | "END"
   status       | "STATUS"
+  peak         | "PEAK"
 }
 
-pub type Query = status
+pub type Query = status | peak(Window)
 pub type Action = report(Message) | ask(Query)
 pub data Request { flight: FlightName, action: Action }
 
 // The part of a request that's wrong.
-pub type Invalid = arguments | flight | sequence | start | spacing | samples | count
+pub type Invalid = arguments | flight | sequence | start | spacing | samples | count | window
 
 // Replies can be lost, repeated and reordered too, so each one begins with this.
 pub fn Request.subject(self) -> Text {
@@ -23,7 +26,19 @@ pub fn Request.subject(self) -> Text {
     :report(:packet(packet)) => "DATA {@flight} {packet.sequence}"
     :report(:end(total)) => "END {@flight} {total}"
     :ask(:status) => "STATUS {@flight}"
+    :ask(:peak(window)) => "PEAK {@flight} {window_text(window)}"
   }
+}
+
+pub fn time_text(time: Time) -> Text { Seconds.units(time).text().without_trailing_zeros() }
+
+pub fn tension_text(tension: Tension) -> Text {
+  Newtons.units(tension.units).text().without_trailing_zeros()
+}
+
+fn window_text(window: Window) -> Text {
+  to = if window.to == packets.max_time { "end" } else { time_text(window.to) }
+  "{time_text(window.from)} {to}"
 }
 
 // Returns none for a datagram that isn't meant for this server.
@@ -47,7 +62,17 @@ fn parse_action(verb: Verb, words: [Str]) -> Action fails Invalid {
       :report(:end(parse_count(count) else fail :count))
     }
     :status => if words.is_empty() { :ask(:status) } else { fail :arguments }
+    :peak => :ask(:peak(parse_window(words)))
   }
+}
+
+fn parse_window(words: [Str]) -> Window fails Invalid {
+  if words.is_empty() { return timeline.whole_flight }
+  [from_word, to_word] = words else fail :arguments
+  from = parse_time(from_word) else fail :window
+  to = if to_word == "end" { packets.max_time } else { parse_time(to_word) else fail :window }
+  if from > to { fail :window }
+  Window { from, to }
 }
 
 fn parse_packet(words: [Str]) -> Packet fails Invalid {

@@ -25,6 +25,18 @@ test "an end has one count" {
   expect parsed("END kite {each("", "1 2")}") fails :arguments
 }
 
+test "a window has both of its ends, or is the whole flight" {
+  expect parsed("PEAK kite 1.50 1.5").subject() == "PEAK kite 1.5 1.5"
+  expect parsed("PEAK kite {each("", "0 end")}").action == :ask(:peak(timeline.whole_flight))
+  expect parsed("PEAK kite {each("1", "1 2 3")}") fails :arguments
+  expect parsed("PEAK kite {each("2 1", "-1 1", "end end", "1 x")}") fails :window
+}
+
+test "a number reads back as it was written" (time: Time, tension: Tension) {
+  expect parse_time(time_text(time)) == time
+  expect parse_tension(tension_text(tension)) == tension
+}
+
 test "no datagram makes the parser panic" (verb: Verb, words: List<Text>, noise: List<u8>) {
   _ = parse(verb, "{verb.word} kite {words.join(" ")}") catch _ {}
   _ = parse(verb, noise) catch _ {}

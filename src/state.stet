@@ -1,7 +1,8 @@
 // The saved flights, and the rules that every change to them has to follow.
 import server/saved_state
 import server/store
-import ./packets { Packet, PacketCount, Sequence }
+import ./packets { Packet, PacketCount, Sequence, Time }
+import ./timeline { Window }
 
 const name_characters =
   ascii_set_where(c => c is 'a'..='z' | 'A'..='Z' | '0'..='9' | '-' | '_' | '.')
@@ -24,9 +25,17 @@ pub data Flight {
   is_disputed: Bool = false,
 }
 
+type PacketKey = (Text, Sequence)
+
+data PacketIndexes { start: store.Index<(Text, Time)> }
+
+PacketIndexes is store.Indexes<PacketKey, Packet> {
+  fn add_keys(edit self, key: PacketKey, packet: Packet) { @start.add((key.0, packet.start)) }
+}
+
 pub type State {
   flights: store.Table<Text, Flight> = store.Table(),
-  packets: store.Table<(Text, Sequence), Packet, store.OnDisk> = store.Table(),
+  packets: store.Table<PacketKey, Packet, store.OnDisk, PacketIndexes> = store.Table(),
 }
 
 pub State is store.Tables
@@ -53,7 +62,23 @@ pub State is saved_state.Stored {
   }
 }
 
+pub fn State.new() -> State { State {} }
+
 pub fn State.flight(self, name: FlightName) -> Flight? { @flights.get(name) }
+
+// Walks the packets that have readings in the window, in order. It also takes in a neighbor on each
+// side, which shows where any gap at the window's edge ends.
+pub fn State.packets_around(
+  self,
+  name: FlightName,
+  window: Window,
+) -> store.Iter<PacketKey, Packet, store.OnDisk> {
+  earlier = @packets.all_by(it => it.start).under(name).through((name, window.from)).reversed()
+  later = @packets.all_by(it => it.start).under(name).after((name, window.to))
+  first = earlier.limit(1).keys().pop()?.1 else 0
+  last = later.limit(1).keys().pop()?.1 else (packets.max_packets - 1)
+  @packets.all().from((name, first)).through((name, last))
+}
 
 // A flight begins with whichever of its messages arrives first.
 pub fn State.receive(edit self, name: FlightName, message: Message) -> Receipt {

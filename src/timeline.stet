@@ -1,0 +1,50 @@
+// Finds the stretches of a flight where packets are missing. Only a skipped number makes a gap. The
+// time between two packets says nothing, because the sensor's rate changes.
+import ./packets { Packet, PacketCount, Sequence, Time }
+
+// Both ends are included.
+pub data Window { from: Time, to: Time } where from <= to
+
+pub const whole_flight = Window { from: 0, to: packets.max_time }
+
+pub fn Window.has(self, time: Time) -> Bool { @from <= time <= @to }
+
+// A run of missing packets, whose readings could be at any time between two that have arrived.
+pub data Gap {
+  first: PacketCount,
+  last: Sequence?,  // none if the flight hasn't ended
+  after: Time?,     // none at the start of the flight
+  before: Time?,    // none at its end
+}
+
+fn Gap.touches(self, window: Window) -> Bool {
+  if @after is some(time) and time >= window.to { return false }
+  if @before is some(time) and time <= window.from { return false }
+  true
+}
+
+// How far a walk through a flight's packets has got. It may begin at any packet that starts no
+// later than the window does, since what it skips is then outside the window.
+pub data Cursor { next: PacketCount = 0, latest: Time? = none }
+
+pub fn Cursor.past(packet: Packet) -> Cursor {
+  Cursor { next: packet.sequence + 1, latest: packet.last_time() }
+}
+
+// Returns the gap between here and the next packet that has arrived, if it touches the window.
+pub fn Cursor.gap_before(self, packet: Packet, window: Window) -> Gap? {
+  if packet.sequence <= @next { return none }
+  gap = Gap { first: @next, last: packet.sequence - 1, after: @latest, before: packet.start }
+  if gap.touches(window) { gap } else { none }
+}
+
+// The same for the rest of the flight. Until its total is known, more packets may always follow.
+pub fn Cursor.gap_at_end(self, total: PacketCount?, window: Window) -> Gap? {
+  var gap = Gap { first: @next, last: none, after: @latest, before: none }
+  if total is some(count) {
+    if count <= @next { return none }
+    gap.last = count - 1
+  }
+
+  if gap.touches(window) { gap } else { none }
+}
