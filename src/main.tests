@@ -124,3 +124,15 @@ test "a peak is only a lower bound until a late packet fills the gap" {
     expect send("PEAK kite 1 3") == "OK PEAK kite 1 3 exact peak=812.5 at=2.11"
   })
 }
+
+test "a page of the record fits in 1,400 bytes, even with the longest name and numbers" {
+  with_server(() => {
+    name = "k".repeat(64)
+    first = "3999999990.000000001"
+    _ = send("END {name} 2")
+    _ = send("DATA {name} 0 {first} 0.00000001{" -999999999.999".repeat(1000)}")
+    reply = send("RECORD {name} {first} 3999999999.999999999")
+    expect reply.lines()[1] == "{first} -999999999.999"
+    expect reply.ends_with("\nnext 3999999990.000000331") and reply.size < 1400
+  })
+}

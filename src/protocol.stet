@@ -11,9 +11,11 @@ pub table Verb | word: Str {
   end          | "END"
   status       | "STATUS"
   peak         | "PEAK"
+  record       | "RECORD"
+  gaps         | "GAPS"
 }
 
-pub type Query = status | peak(Window)
+pub type Query = status | peak(Window) | record(Window) | gaps(Window)
 pub type Action = report(Message) | ask(Query)
 pub data Request { flight: FlightName, action: Action }
 
@@ -27,6 +29,8 @@ pub fn Request.subject(self) -> Text {
     :report(:end(total)) => "END {@flight} {total}"
     :ask(:status) => "STATUS {@flight}"
     :ask(:peak(window)) => "PEAK {@flight} {window_text(window)}"
+    :ask(:record(window)) => "RECORD {@flight} {window_text(window)}"
+    :ask(:gaps(window)) => "GAPS {@flight} {window_text(window)}"
   }
 }
 
@@ -63,6 +67,8 @@ fn parse_action(verb: Verb, words: [Str]) -> Action fails Invalid {
     }
     :status => if words.is_empty() { :ask(:status) } else { fail :arguments }
     :peak => :ask(:peak(parse_window(words)))
+    :record => :ask(:record(parse_window(words)))
+    :gaps => :ask(:gaps(parse_window(words)))
   }
 }
 

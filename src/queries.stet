@@ -1,9 +1,10 @@
 // Answers the engineer's questions about a flight. Nothing here changes the state.
-import ./packets { Reading }
+import ./packets { Packet, Reading }
+import ./pages { Page }
 import ./peaks { Peak, Search }
 import ./protocol { Query, tension_text, time_text }
 import ./state { Flight, FlightName, State }
-import ./timeline { Window }
+import ./timeline { Cursor, Window }
 
 // Returns none if the server hasn't heard of the flight.
 pub fn answer(state: State, name: FlightName, query: Query) -> Text? {
@@ -11,6 +12,8 @@ pub fn answer(state: State, name: FlightName, query: Query) -> Text? {
   match query {
     :status => status(flight)
     :peak(window) => peak_text(find_peak(state, name, flight, window))
+    :record(window) => listing(state, name, flight, window, with_readings: true)
+    :gaps(window) => listing(state, name, flight, window, with_readings: false)
   }
 }
 
@@ -43,4 +46,37 @@ fn peak_text(peak: Peak) -> Text {
 fn reading_text(highest: Reading?) -> Text {
   reading = highest else return "none"
   "{tension_text(reading.tension)} at={time_text(reading.time)}"
+}
+
+// Returns the first page of the window's gaps, and of its readings if they're wanted, in time
+// order.
+fn listing(
+  state: State,
+  name: FlightName,
+  flight: Flight,
+  window: Window,
+  with_readings: Bool,
+) -> Text {
+  var page = Page(), cursor = Cursor {}
+  for row in state.packets_around(name, window) {
+    packet = row.value()
+    if cursor.gap_before(packet, window) is some(gap) { page.add_gap(gap) }
+    if with_readings { list_readings(edit page, packet, window) }
+    if page.is_full() { break }
+    cursor = Cursor.past(packet)
+  }
+
+  if not page.is_full() and cursor.gap_at_end(flight.total, window) is some(gap) {
+    page.add_gap(gap)
+  }
+
+  "{stage(flight)}\n{page.text()}"
+}
+
+fn list_readings(edit page: Page, packet: Packet, window: Window) {
+  for index in 0..packet.samples.size {
+    reading = packet.reading(index)
+    if window.has(reading.time) { page.add_reading(reading) }
+    if page.is_full() { return }
+  }
 }

@@ -68,3 +68,52 @@ test "another flight's packets don't fill a gap" {
   saved = received(["DATA j 0 0 1 9", "DATA k 1 5 1 7", "DATA k1 0 0 1 9", "END k 2"])
   expect ask(saved, "PEAK k") == "unknown lower_bound=7 at=5 reason=missing"
 }
+
+test "the record has each reading at its own packet's spacing, and each gap in its place" {
+  saved = received(["DATA k 4 9 0.25 7 8", "DATA k 1 1 2 5 6.5", "DATA k 1 1 2 5 6.5"])
+  expect ask(saved, "RECORD k") == """
+    open
+    gap packets=0..0 after=start before=1
+    1 5
+    3 6.5
+    gap packets=2..3 after=3 before=9
+    9 7
+    9.25 8
+    gap packets=5..? after=9.25 before=end
+    done
+    """
+  expect ask(saved, "RECORD k 1 3") == "open\n1 5\n3 6.5\ndone"
+  expect ask(saved, "GAPS k 2 9") == "open\ngap packets=2..3 after=3 before=9\ndone"
+}
+
+// Follows a listing of the whole flight from page to page, and returns its lines.
+fn all_lines(saved: State, verb: Str) -> List<Text> {
+  var lines = List<Text>(), from: Text = "0"
+  loop {
+    page = ask(saved, "{verb} k {from} end")
+    page_lines = page.lines()
+    for line in page_lines[1..page_lines.size - 1] { lines.push(line) }
+    from = page_lines[page_lines.size - 1].strip_prefix("next ") else return lines
+  }
+}
+
+test "paging neither skips nor repeats a line, wherever the pages break" {
+  samples = each(1, 2, 7, 400)
+  var saved = received(["END k 200"]), record = List<Text>(), gaps = List<Text>()
+  for pair in 0..100 {
+    start = pair * 1000
+    :report(message) = parsed("DATA k {2 * pair} {start} 1{" 5".repeat(samples)}").action
+      else panic("that's from the sensor")
+    _ = saved.receive("k", message)
+    for index in 0..samples { record.push("{start + index} 5") }
+
+    missing = 2 * pair + 1
+    before = if pair == 99 { "end" } else { "{start + 1000}" }
+    gap = "gap packets={missing}..{missing} after={start + samples - 1} before={before}"
+    record.push(gap)
+    gaps.push(gap)
+  }
+
+  expect all_lines(saved, "RECORD") == record
+  expect all_lines(saved, "GAPS") == gaps
+}

@@ -17,6 +17,12 @@ pub data Gap {
   before: Time?,    // none at its end
 }
 
+// The first time at which a missing reading could be. A gap after the clock's last instant has no
+// such time, but it touches no window either.
+pub fn Gap.earliest(self) -> Time {
+  if @after is some(time) { time + 1 } else { 0 }
+}
+
 fn Gap.touches(self, window: Window) -> Bool {
   if @after is some(time) and time >= window.to { return false }
   if @before is some(time) and time <= window.from { return false }
