@@ -1,3 +1,4 @@
+import sim
 import ./protocol
 
 // Returns a State that has received these datagrams.
@@ -116,4 +117,132 @@ test "paging neither skips nor repeats a line, wherever the pages break" {
 
   expect all_lines(saved, "RECORD") == record
   expect all_lines(saved, "GAPS") == gaps
+}
+
+// ## A plain model
+// It's written from SPEC.md, and calls nothing of the server's. Its times are a few nanoseconds, so
+// that windows often begin or end right at the edge of a packet or a gap.
+
+type Small = Int where 0 <= it <= 3
+type Instant = Int where 0 <= it <= 12
+
+data Batch { pause: Small, slowness: Small, loads: [Small; 3], is_short: Bool }
+type Delivery = packet(Small) | end
+
+data Sent { datagram: Text, times: List<Int>, loads: List<Int> }
+
+fn seconds(nanoseconds: Int) -> Text {
+  if nanoseconds == 0 { "0" } else { "0.{nanoseconds.zero_pad(9)}".without_trailing_zeros() }
+}
+
+fn fly(batches: [Batch]) -> List<Sent> {
+  var flight = List<Sent>(), free_from = 0
+  for number, batch in batches {
+    start = free_from + batch.pause
+    spacing = batch.slowness + 1
+    loads = batch.loads[..if batch.is_short { 1 } else { 3 }].map(load => Int(load))
+    times = List.filled_by(loads.size, i => start + i * spacing)
+    words = loads.map(load => "{load}").join(" ")
+    flight.push(Sent {
+      datagram: "DATA k {number} {seconds(start)} {seconds(spacing)} {words}",
+      times,
+      loads,
+    })
+
+    free_from = times[times.size - 1] + 1
+  }
+
+  flight
+}
+
+// Whether packet `number` could have a reading at `time`, going only by the packets that arrived.
+fn could_be_at(flight: [Sent], arrived: Set<Int>, number: Int, time: Int) -> Bool {
+  arrived.all(other => flight[other].times.all(t => if other < number {
+    t < time
+  } else {
+    t > time
+  }))
+}
+
+test "whatever is lost, repeated or reordered, the answers match a plain model" (
+  batches: [Batch; 4],
+  deliveries: List<Delivery>,
+) {
+  flight = fly(batches)
+  var arrived = Set<Int>(), has_ended = false, datagrams = List<Text>()
+  for delivery in deliveries {
+    match delivery {
+      :packet(number) => {
+        _ = arrived.add(number)
+        datagrams.push(flight[number].datagram)
+      }
+      :end => {
+        has_ended = true
+        datagrams.push("END k 4")
+      }
+    }
+  }
+
+  if datagrams.is_empty() { return }
+  saved = received(datagrams.map(datagram => datagram[..]))
+
+  // Before the end arrives, there may be a fifth packet for all that the server knows.
+  missing = List.filled_by(if has_ended { 4 } else { 5 }, i => i).filter(i => not arrived.has(i))
+  for _ in 0..10 {
+    from = Sim.below(30)
+    to = from + Sim.below(20)
+    window = "{seconds(from)} {seconds(to)}"
+
+    var seen = List<(Int, Int)>(), is_unknown = false
+    for time in from..=to {
+      if missing.any(number => could_be_at(flight, arrived, number, time)) { is_unknown = true }
+      for number in arrived {
+        if flight[number].times.find(time) is some(i) { seen.push((time, flight[number].loads[i])) }
+      }
+    }
+
+    best = seen.min_by(((time, load)) => (-load, time))
+    highest = if best is some((time, load)) { "{load} at={seconds(time)}" } else { "none" }
+    expect ask(saved, "PEAK k {window}")
+      == if is_unknown {
+        "unknown lower_bound={highest} reason=missing"
+      } else {
+        "exact peak={highest}"
+      }
+
+    record = ask(saved, "RECORD k {window}")
+    lines = record.lines()
+    expect lines[1..].filter(line => not line.starts_with("gap")).join("\n")
+      == (seen.map(((time, load)) => "{seconds(time)} {load}") + ["done"]).join("\n")
+    expect record.contains("gap") == is_unknown
+    expect ask(saved, "GAPS k {window}") == lines.filter(line => not line[0].is_digit()).join("\n")
+  }
+}
+
+// Two readings, at `start` and one nanosecond later, or an end.
+type Stray = packet(number: Small, start: Instant, load: Bool) | end(total: Small)
+
+// Whether no sensor could have sent both, or the first at all.
+fn contradict(a: Stray, b: Stray) -> Bool {
+  match (a, b) {
+    (:end(_), :end(_)) => a != b
+    (:packet(number, _, _), :end(total)) => number >= total
+    (:end(_), :packet(_, _, _)) => false
+    (:packet(number, start, _), :packet(other, other_start, _)) => {
+      has_room = other <= number or other_start >= start + 1 + (other - number)
+      start < number or (number == other and a != b) or not has_room
+    }
+  }
+}
+
+test "a flight is disputed exactly if its messages contradict each other" (strays: [Stray; 3]) {
+  datagrams = strays.map(stray => match stray {
+    :packet(number, start, load) =>
+      "DATA k {number} {seconds(start)} {seconds(1)} 1 {if load { 1 } else { 2 }}"
+    :end(total) => "END k {total}"
+  })
+
+  saved = received(datagrams.map(datagram => datagram[..]))
+  expect ask(saved, "STATUS k").starts_with("disputed")
+    == strays.any(a => strays.any(b => contradict(a, b)))
 }
