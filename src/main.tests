@@ -136,3 +136,52 @@ test "a page of the record fits in 1,400 bytes, even with the longest name and n
     expect reply.ends_with("\nnext 3999999990.000000331") and reply.size < 1400
   })
 }
+
+// With `only: []` there are no faults, and just the order of the server's tasks changes.
+test "when copies of packets arrive at once, each is stored once, and no early peak is exact" {
+  with_server(() => {
+    _ = send("END kite 2")
+    requests = ["DATA kite 0 0 1 5", "DATA kite 1 1 1 9", "DATA kite 1 1 1 9", "PEAK kite"]
+    replies = simulate(only: [], () => tasks.map_index(4, i => send(requests[i], "client-{i}")))
+
+    expect replies[..3].sorted()
+      == ["OK DATA kite 0 stored", "OK DATA kite 1 duplicate", "OK DATA kite 1 stored"]
+    expect replies[3].starts_with("OK PEAK kite 0 end unknown ")
+      or replies[3] == "OK PEAK kite 0 end exact peak=9 at=1"
+    expect send("STATUS kite") == "OK STATUS kite complete packets=2/2 readings=2"
+  })
+}
+
+test "when two packets that overlap arrive at once, only one is stored" {
+  with_server(() => {
+    _ = simulate(
+      only: [],
+      () => tasks.map_index(2, i => send("DATA kite {i} 5 1 7 8", "client-{i}")),
+    )
+    expect send("STATUS kite") == "OK STATUS kite disputed packets=1/? readings=2"
+  })
+}
+
+// This runs many times, each with a different fault inside `simulate`: a crash, a power loss, a
+// full disk or a failed sync, at each write and sync in turn. The packet is sent twice at once,
+// since "duplicate" is a confirmation too.
+test "whatever fails, a packet is saved whole or leaves a gap, and a confirmed one is kept" {
+  with_server(() => {
+    for request in ["DATA kite 0 0 1 5", "END kite 2"] { expect send(request).starts_with("OK") }
+    late = "DATA kite 1 1 1 9 8"
+    replies = simulate(() => tasks.map_index(2, i => send(late, "sensor-{i}")))
+    power_loss()
+    start([])
+
+    settled = "OK PEAK kite 0 end exact peak=9 at=1"
+    peak = send("PEAK kite")
+    if peak != settled {
+      expect peak == "OK PEAK kite 0 end unknown lower_bound=5 at=0 reason=missing"
+      expect not replies.any(reply => reply.starts_with("OK"))
+      expect send(late) == "OK DATA kite 1 stored"
+    }
+
+    expect send("PEAK kite") == settled
+    expect send("STATUS kite") == "OK STATUS kite complete packets=2/2 readings=3"
+  })
+}
