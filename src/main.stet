@@ -3,6 +3,7 @@
 // A UDP server that logs a kite line's tension during test flights. README.md has the protocol.
 import cli
 import net
+import semaphore { Semaphore }
 import serving
 import system
 import tasks
@@ -10,7 +11,7 @@ import server/config
 import server/saved_state
 import server/saved_state_disk
 import ./state { database }
-import ./talk
+import ./talk { Queries }
 
 // This is more than UDP can carry, so a request that's too long gets an error and not silence.
 const max_datagram_size = 65_535
@@ -67,6 +68,8 @@ fn main() {
   options = cli.read<Options>("tether")
   data: Path = options.data?.path() else "data"
   with saved_state.Store = saved_state_disk.open_in(database, data) {
-    database.upkeep().run(() => serve(options.listen))
+    with Queries = Semaphore(talk.max_queries_at_once) {
+      database.upkeep().run(() => serve(options.listen))
+    }
   }
 }

@@ -1,5 +1,6 @@
 // Answers one datagram. A message from the sensor is confirmed only once it's safely on disk, and a
 // query sees only what's on disk.
+import semaphore { Semaphore }
 import tasks
 import server/rules
 import server/store
@@ -8,6 +9,10 @@ import ./queries
 import ./state { database, FlightName, Message }
 
 const save_timeout = 10s
+
+// Slow queries that piled up would take every task, and the sensor's packets would be dropped.
+pub const max_queries_at_once = 32
+pub shared port Queries = Semaphore
 
 type Outcome = ok(Text) | refused(Text)
 
@@ -20,7 +25,8 @@ pub fn reply_to(datagram: [u8]) -> Text? {
   }
 
   outcome = carry_out(request) catch e {
-    Log.line("the store failed: {e}")
+    // A shutdown cancels the queries that are still running.
+    if not tasks.is_canceled() { Log.line("the store failed: {e}") }
     Outcome.refused("down")
   }
 
@@ -50,6 +56,11 @@ fn save(flight: FlightName, message: Message) -> Outcome {
 }
 
 fn ask(flight: FlightName, query: Query) -> Outcome {
-  answer = store.read_state(database.state(), saved => queries.answer(saved, flight, query))
+  answer = semaphore.with_permit(Queries, 0s, () => {
+    store.read_state(database.state(), saved => queries.answer(saved, flight, query))
+  }) catch tasks.CancelReason(_) {
+    return :refused("busy")
+  }
+
   :ok(answer else return :refused("no_such_flight"))
 }

@@ -1,0 +1,123 @@
+// Runs a long flight through the built server, for what a simulation can't show: real sockets, a
+// real kill, speed and overload. Tests of behavior, races and failures go in src/main.tests.
+//
+// It starts in an empty folder, with the program's path in PROGRAM and a free port in PORT.
+import exec
+import net
+import settings
+import tasks
+
+// An hour at 1,000 readings a second, in packets of the largest size.
+const packet_count = 3_600
+const late_packet = 1_800
+
+fn start_server(port: net.Port) -> exec.Child {
+  program = Env.get("PROGRAM") else panic("PROGRAM isn't set")
+  command = exec.any_program(program, ["--listen", "127.0.0.1:{port}"])
+  :started(server) = exec.start(command, exec.Start { output: :pipe, error: :inherit })
+    else panic("the server didn't start")
+  if Exec.stream(server, :output)?.next() is none { panic("the server didn't start") }
+  server
+}
+
+fn connect(port: net.Port) -> net.Socket {
+  :ok(socket) = Udp.connect("127.0.0.1", port) else panic("no socket")
+  socket
+}
+
+fn send(socket: net.Socket, request: Str) {
+  if Udp.write(socket, request) is not :sent { panic("couldn't send") }
+}
+
+fn receive(socket: net.Socket) -> Text {
+  var bytes = List<u8>()
+  :ok(_, _) =
+    tasks.limit_waits(60s, () => Udp.receive(socket, edit bytes, 1_400)) else panic("no reply")
+  bytes.utf8_lossy().trim_end()
+}
+
+fn expect_reply(socket: net.Socket, request: Str, expected: Str) {
+  send(socket, request)
+  reply = receive(socket)
+  if reply != expected { panic("expected {expected}, but got {reply}") }
+}
+
+// Each packet's tension is its number, but the late one has the flight's peak.
+fn send_packet(socket: net.Socket, number: Int, receipt: Str) {
+  samples = " {if number == late_packet { 9000 } else { number }}.125".repeat(1_000)
+  expect_reply(
+    socket,
+    "DATA kite {number} {number} 0.001{samples}",
+    "OK DATA kite {number} {receipt}",
+  )
+}
+
+fn send_flight_with_gap(socket: net.Socket) {
+  expect_reply(socket, "END kite {packet_count}", "OK END kite {packet_count} stored")
+  for step in 0..packet_count {
+    number = step * 7 % packet_count  // This visits each number once, out of order.
+    if number == late_packet { continue }
+    send_packet(socket, number, "stored")
+    if step % 100 == 0 { send_packet(socket, number, "duplicate") }
+  }
+}
+
+fn check_late_packet(socket: net.Socket) {
+  expect_reply(
+    socket,
+    "PEAK kite",
+    "OK PEAK kite 0 end unknown lower_bound=3599.125 at=3599 reason=missing",
+  )
+  expect_reply(
+    socket,
+    "GAPS kite",
+    "OK GAPS kite 0 end incomplete\ngap packets=1800..1800 after=1799.999 before=1801\ndone",
+  )
+  send_packet(socket, late_packet, "stored")
+  expect_reply(socket, "PEAK kite", "OK PEAK kite 0 end exact peak=9000.125 at=1800")
+  expect_reply(socket, "STATUS kite", "OK STATUS kite complete packets=3600/3600 readings=3600000")
+}
+
+fn check_last_minute(socket: net.Socket) {
+  var from: Text = "3540", readings = 0
+  loop {
+    send(socket, "RECORD kite {from} end")
+    page = receive(socket)
+    lines = page.lines()
+    readings += lines.size - 2
+    from = lines[lines.size - 1].strip_prefix("next ") else break
+  }
+
+  if readings != 60_000 { panic("the last minute has {readings} readings") }
+}
+
+fn check_flood_of_queries(sensor: net.Socket, engineer: net.Socket) {
+  for _ in 0..100 { send(engineer, "PEAK kite") }
+  expect_reply(sensor, "DATA next 0 0 1 5", "OK DATA next 0 stored")
+
+  var answered = 0, refused = 0
+  for _ in 0..100 {
+    match receive(engineer) {
+      "OK PEAK kite 0 end exact peak=9000.125 at=1800" => answered += 1
+      "ERR PEAK kite 0 end busy" => refused += 1
+      else => panic("a query got the wrong reply")
+    }
+  }
+
+  if answered < 32 or refused == 0 { panic("{answered} were answered and {refused} refused") }
+}
+
+fn main() {
+  port = settings.port("PORT") else panic("PORT isn't set")
+  socket = connect(port)
+
+  killed = start_server(port)
+  send_flight_with_gap(socket)
+  _ = exec.stop(killed, :kill, 10s)
+
+  server = start_server(port)
+  check_late_packet(socket)
+  check_last_minute(socket)
+  check_flood_of_queries(socket, connect(port))
+  if exec.stop(server, :term, 10s) is not :exited(0) { panic("the server didn't stop cleanly") }
+}
