@@ -26,6 +26,8 @@ pub data Packet { sequence: Sequence, start: Time, spacing: Spacing, samples: Li
 pub fn Packet.reading(self, index: Int) -> Reading {
   require 0 <= index < @samples.size
 
+  claim result.time == @true_time(index) and result.tension == @samples[index]
+
   Reading { time: @start + index * @spacing, tension: @samples[index] }
 }
 
@@ -47,4 +49,17 @@ pub fn fits_between(before: Packet?, packet: Packet, after: Packet?) -> Bool {
 
 fn Packet.can_precede(self, later: Packet) -> Bool {
   0 < later.sequence - @sequence <= later.start - @last_time()
+}
+
+// ## Terms for claims
+
+pub spec fn Packet.true_time(self, index: Int) -> Int { @start + index * @spacing }
+
+pub spec fn Packet.true_end(self) -> Int { @true_time(@samples.size - 1) }
+
+// Whether these could be all the packets that a sensor sent in one flight, at whatever rates.
+pub spec fn is_flight(sent: [Packet]) -> Bool {
+  every i in 0..sent.size {
+    sent[i].sequence == i and every j in 0..i { sent[j].true_end() < sent[i].start }
+  }
 }

@@ -29,8 +29,34 @@ fn stage(flight: Flight) -> Str {
 }
 
 fn find_peak(state: State, name: FlightName, flight: Flight, window: Window) -> Peak {
+  // **Peaks.** Whichever packets were lost, and whatever they held, the answer is true of the
+  // flight.
+  claim every sent: List<Packet> {
+    if packets.is_flight(sent)
+        and state.holds_part_of(name, sent)
+        and (flight.total is none or flight.total == sent.size) {
+      result.is_true_of(sent, window)
+    }
+  }
+
+  claim if flight.is_disputed { result is :unknown(_, :conflict) }
+
   var search = Search(window)
-  for row in state.packets_around(name, window) { search.add(row.value()) }
+  for row in state.packets_around(name, window) {
+    invariant search.window == window
+    invariant every sent: List<Packet> {
+      if packets.is_flight(sent) and state.holds_part_of(name, sent) { search.is_right_for(sent) }
+    }
+
+    key = row.key()
+    packet = row.value()
+    prove key.0 == name and state.has_row(key, packet)
+    prove every sent: List<Packet> {
+      if state.holds_part_of(name, sent) { sent.get(packet.sequence) == packet }
+    }
+
+    search.add(packet)
+  }
 
   search.finish(flight.total, flight.is_disputed)
 }

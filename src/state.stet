@@ -67,8 +67,9 @@ pub fn State.new() -> State { State {} }
 pub fn State.flight(self, name: FlightName) -> Flight? { @flights.get(name) }
 
 // Walks the packets that have readings in the window, in order. It also takes in a neighbor on each
-// side, which shows where any gap at the window's edge ends.
-pub fn State.packets_around(
+// side, which shows where any gap at the window's edge ends. It's inline so that a proof about
+// the caller's loop knows which rows it gets.
+pub inline fn State.packets_around(
   self,
   name: FlightName,
   window: Window,
@@ -77,7 +78,7 @@ pub fn State.packets_around(
   later = @packets.all_by(it => it.start).under(name).after((name, window.to))
   first = earlier.limit(1).keys().pop()?.1 else 0
   last = later.limit(1).keys().pop()?.1 else (packets.max_packets - 1)
-  @packets.all().from((name, first)).through((name, last))
+  @packets.all().under(name).from((name, first)).through((name, last))
 }
 
 // A flight begins with whichever of its messages arrives first.
@@ -121,4 +122,17 @@ fn State.add_end(self, name: FlightName, edit flight: Flight, total: PacketCount
 
   flight.total = total
   :stored
+}
+
+// ## Terms for claims
+
+pub spec fn State.has_row(self, key: PacketKey, packet: Packet) -> Bool {
+  @packets.row(key) == packet
+}
+
+// Whether every packet that's saved under this name is one of those that were `sent`.
+pub spec fn State.holds_part_of(self, name: FlightName, sent: [Packet]) -> Bool {
+  every key: PacketKey {
+    if key.0 == name and @packets.row(key) is some(packet) { sent.get(packet.sequence) == packet }
+  }
 }

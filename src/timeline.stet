@@ -54,3 +54,11 @@ pub fn Cursor.gap_at_end(self, total: PacketCount?, window: Window) -> Gap? {
 
   if gap.touches(window) { gap } else { none }
 }
+
+// Whether this is a place in the flight whose packets were `sent`.
+pub spec fn Cursor.is_in(self, sent: [Packet]) -> Bool {
+  match @latest {
+    none => @next == 0
+    some(time) => 1 <= @next <= sent.size and time == sent[@next - 1].true_end()
+  }
+}
