@@ -46,19 +46,24 @@ pub State is saved_state.Stored {
   // This runs after every change, and nothing is saved if a rule is broken.
   fn rules(before: State, after: State, edit tx: saved_state.Tx) {
     packets_are_fixed = after.packets.all_old_rows(before.packets, _ => false)
-    tx.guard_rule("a packet is never changed or removed", packets_are_fixed)
+    kept_packets_are_fixed =
+      tx.keeps_rule("a packet is never changed or removed", packets_are_fixed)
+    proved require kept_packets_are_fixed
 
     disputes_last = after.flights.all_changes(before.flights, (_, was, now) => {
       was?.is_disputed != true or now?.is_disputed == true
     })
 
-    tx.guard_rule("a disputed flight stays disputed", disputes_last)
+    kept_disputes_last = tx.keeps_rule("a disputed flight stays disputed", disputes_last)
+    proved require kept_disputes_last
 
     ends_are_fixed = after.flights.all_changes(
       before.flights,
       (_, was, now) => was?.total is none or now?.total == was?.total,
     )
-    tx.guard_rule("a flight's end is never changed or removed", ends_are_fixed)
+    kept_ends_are_fixed =
+      tx.keeps_rule("a flight's end is never changed or removed", ends_are_fixed)
+    proved require kept_ends_are_fixed
   }
 }
 
@@ -83,6 +88,24 @@ pub inline fn State.packets_around(
 
 // A flight begins with whichever of its messages arrives first.
 pub fn State.receive(edit self, name: FlightName, message: Message) -> Receipt {
+  // Only a new packet adds to the record, and it's saved just as it was sent.
+  claim if message is :packet(packet) and result is :stored {
+    (old @packets).row((name, packet.sequence)) is none
+      and @packets.differs_only_at(old @packets, (name, packet.sequence))
+  } else {
+    every key: PacketKey { @packets.row(key) == (old @packets).row(key) }
+  }
+
+  claim if message is :packet(packet) and result is not :conflict {
+    @has_row((name, packet.sequence), packet)
+  }
+
+  claim if message is :packet(packet) and (old self).has_row((name, packet.sequence), packet) {
+    result is :duplicate
+  }
+
+  claim if result is :conflict { @flights.row(name)?.is_disputed == true }
+
   var flight = @flights.get(name) else Flight {}
   receipt = match message {
     :packet(packet) => @add_packet(name, edit flight, packet)

@@ -39,6 +39,10 @@ pub fn Cursor.past(packet: Packet) -> Cursor {
 
 // Returns the gap between here and the next packet that has arrived, if it touches the window.
 pub fn Cursor.gap_before(self, packet: Packet, window: Window) -> Gap? {
+  // There's a gap exactly if a number was skipped, and the window reaches between the two readings.
+  claim (result is not none)
+    == (packet.sequence > @next and window.from < packet.start and @precedes(window.to))
+
   if packet.sequence <= @next { return none }
   gap = Gap { first: @next, last: packet.sequence - 1, after: @latest, before: packet.start }
   if gap.touches(window) { gap } else { none }
@@ -46,6 +50,9 @@ pub fn Cursor.gap_before(self, packet: Packet, window: Window) -> Gap? {
 
 // The same for the rest of the flight. Until its total is known, more packets may always follow.
 pub fn Cursor.gap_at_end(self, total: PacketCount?, window: Window) -> Gap? {
+  spec has_ended = total is some(count) and count <= @next
+  claim (result is not none) == (not has_ended and @precedes(window.to))
+
   var gap = Gap { first: @next, last: none, after: @latest, before: none }
   if total is some(count) {
     if count <= @next { return none }
@@ -53,6 +60,12 @@ pub fn Cursor.gap_at_end(self, total: PacketCount?, window: Window) -> Gap? {
   }
 
   if gap.touches(window) { gap } else { none }
+}
+
+// ## Terms for claims
+
+spec fn Cursor.precedes(self, time: Int) -> Bool {
+  if @latest is some(latest) { latest < time }
 }
 
 // Whether this is a place in the flight whose packets were `sent`.
