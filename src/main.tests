@@ -12,13 +12,13 @@ fn with_server(scenario: fn()) {
 // Sends one datagram, and returns the reply, which is empty if there wasn't one.
 fn send(request: Str, client: Str = "client") -> Text {
   udp_connect_to(client, 8090)
-  write_bytes(client, request, 15s).bytes().utf8_lossy().trim_end()
+  write_bytes(client, "{request}\n", 15s).bytes().utf8_lossy().trim_end()
 }
 
 test "a packet is stored once, and a different one can't take its number" {
   with_server(() => {
     expect send("DATA kite 0 0 0.5 10 20") == "OK DATA kite 0 stored"
-    expect send("DATA kite 0 0.0 0.50 10.0 20\n") == "OK DATA kite 0 duplicate"
+    expect send("DATA kite 0 0.0 0.50 10.0 20\r") == "OK DATA kite 0 duplicate"
     expect send("DATA kite 0 0 0.5 10 21") == "ERR DATA kite 0 conflict"
     expect send("DATA other 0 0 0.5 10 21") == "OK DATA other 0 stored"
   })

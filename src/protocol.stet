@@ -20,7 +20,16 @@ pub type Action = report(Message) | ask(Query)
 pub data Request { flight: FlightName, action: Action }
 
 // The part of a request that's wrong.
-pub type Invalid = arguments | flight | sequence | start | spacing | samples | count | window
+pub type Invalid =
+  | newline
+  | arguments
+  | flight
+  | sequence
+  | start
+  | spacing
+  | samples
+  | count
+  | window
 
 // Replies can be lost, repeated and reordered too, so each one begins with this.
 pub fn Request.subject(self) -> Text {
@@ -52,6 +61,9 @@ pub fn verb_of(datagram: [u8]) -> Verb? {
 }
 
 pub fn parse(verb: Verb, datagram: [u8]) -> Request fails Invalid {
+  // A packet that its sender cut short would otherwise pass for a whole one with fewer readings.
+  if not datagram.ends_with("\n") { fail :newline }
+
   words = (datagram.utf8() else fail :arguments).words().list()
   [_, name, ..] = words[..] else fail :arguments
   flight = FlightName.of(name) else fail :flight

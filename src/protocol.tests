@@ -1,8 +1,8 @@
-fn parsed(text: Str) -> Request { parse(verb_of(text) else panic("no verb"), text) }
+fn parsed(text: Str) -> Request { parse(verb_of(text) else panic("no verb"), "{text}\n") }
 
 test "times are read in seconds, and tensions in newtons" {
   packet = Packet { sequence: 7, start: 1_500_000_000, spacing: 333_333, samples: [410.125, -0.5] }
-  expect parsed("DATA kite-1 7 1.5 0.000333333 410.125 -0.5\n")
+  expect parsed("DATA kite-1 7 1.5 0.000333333 410.125 -0.5")
     == Request { flight: "kite-1", action: :report(:packet(packet)) }
 }
 
@@ -17,6 +17,11 @@ test "a packet is refused for the part that's wrong" {
   expect parsed("DATA kite 0 0 {each("0", "-1", "86401")} 5") fails :spacing
   expect parsed("DATA kite 0 0 1 {each("", "5 NaN", "0.0001", "1000000001")}") fails :samples
   expect parsed("DATA kite 0 0 1{" 5".repeat(1001)}") fails :samples
+}
+
+test "a request that was cut short anywhere is refused" {
+  whole = "DATA kite 0 0 1 410 812.5\n"
+  expect parse(:data, whole[..each(0..whole.size)]) fails :newline
 }
 
 test "an end has one count" {
@@ -38,7 +43,7 @@ test "a number reads back as it was written" (time: Time, tension: Tension) {
 }
 
 test "no datagram makes the parser panic" (verb: Verb, words: List<Text>, noise: List<u8>) {
-  _ = parse(verb, "{verb.word} kite {words.join(" ")}") catch _ {}
-  _ = parse(verb, noise) catch _ {}
+  _ = parse(verb, "{verb.word} kite {words.join(" ")}\n") catch _ {}
+  _ = parse(verb, concat([noise, each("", "\n")])) catch _ {}
   _ = verb_of(noise)
 }

@@ -14,7 +14,9 @@ fn received(datagrams: [Str]) -> State {
 }
 
 fn parsed(text: Str) -> protocol.Request {
-  protocol.parse(protocol.verb_of(text) else panic("no verb"), text) catch _ { panic("invalid") }
+  protocol.parse(protocol.verb_of(text) else panic("no verb"), "{text}\n") catch _ {
+    panic("invalid")
+  }
 }
 
 fn ask(saved: State, text: Str) -> Text {

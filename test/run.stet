@@ -26,7 +26,7 @@ fn connect(port: net.Port) -> net.Socket {
 }
 
 fn send(socket: net.Socket, request: Str) {
-  if Udp.write(socket, request) is not :sent { panic("couldn't send") }
+  if Udp.write(socket, "{request}\n") is not :sent { panic("couldn't send") }
 }
 
 fn receive(socket: net.Socket) -> Text {
