@@ -1,3 +1,116 @@
 # Tether test flight logger
 
-A UDP server that logs a kite line's tension during test flights. SPEC.md says what it's for.
+A UDP server that logs a kite line's tension during test flights. It rebuilds each flight's timeline from packets that may be lost, repeated or reordered, and calls a peak load exact only if no missing packet could fall within the window.
+
+## Running it
+
+    stet build
+    tmp/main --listen 127.0.0.1:9000 --data data
+
+Flights are saved in the `--data` folder, and SIGTERM stops the server. To hear a real sensor, listen on the test site's network. Keep it off the internet: there's no sign-in, and a forged sender address would aim its replies at someone else.
+
+Try it from bash. Here packet 1, which has the launch's peak, arrives late:
+
+```bash
+ask() { { echo "$*" >&3; timeout 5 dd bs=1400 count=1 status=none <&3; } 3<>/dev/udp/127.0.0.1/9000; }
+
+ask DATA kite 0 0 1 100 120 110         # OK DATA kite 0 stored
+ask DATA kite 2 3 0.5 640 300           # OK DATA kite 2 stored
+ask END kite 3                          # OK END kite 3 stored
+ask PEAK kite 0 2                       # OK PEAK kite 0 2 exact peak=120 at=1
+ask PEAK kite 1 3                       # OK PEAK kite 1 3 unknown lower_bound=640 at=3 reason=missing
+ask RECORD kite 2 3                     # OK RECORD kite 2 3 incomplete
+                                        # 2 110
+                                        # gap packets=1..1 after=2 before=3
+                                        # 3 640
+                                        # done
+ask DATA kite 1 2.1 0.01 500 812.5 700  # OK DATA kite 1 stored
+ask PEAK kite 1 3                       # OK PEAK kite 1 3 exact peak=812.5 at=2.11
+```
+
+This prints a whole flight's record, however many pages it has:
+
+```bash
+record() {
+  local from=0 page
+  while page=$(ask RECORD "$1" "$from" end) && [[ $page == OK* ]]; do
+    sed '1d;$d' <<< "$page"
+    [[ $page == *done ]] && return
+    from=${page##* }
+  done
+  echo "the record stops short: ${page:-no reply}" >&2
+  return 1
+}
+
+record kite
+```
+
+## The protocol
+
+A request is one datagram, holding one line of words that ends with a newline. It gets one datagram in reply, of at most 1,400 bytes, which begins with `OK` or `ERR` and says which request it answers. Any request can safely be sent again. A datagram that doesn't begin with one of the words below gets no reply.
+
+- A **flight** is named by 1 to 64 letters, digits, `-`, `_` and `.`. Give each flight a new name.
+- **Times** are seconds on the sensor's clock, from 0 to 4,000,000,000, with up to nine decimal places.
+- **Tensions** are newtons, within ±1,000,000,000, with up to three decimal places. No number is ever rounded.
+
+### From the sensor
+
+| Request | Meaning |
+|-|-|
+| `DATA flight sequence start spacing tension…` | 1 to 1,000 readings. The first is at `start`, and the rest follow `spacing` apart, which is above 0 and at most a day. |
+| `END flight count` | The flight is over, and had `count` packets. It may arrive before some of them. |
+
+Packets are numbered from 0, up to 2³² − 1, and each starts after the last reading of the one before. The reply is `stored` or `duplicate`, and comes once the message is on disk. A sensor that can listen should repeat a message until it gets one. One that can't should send `END` several times.
+
+### From the engineer
+
+A window is `from to`, and includes both. `to` may be `end`, and no window means the whole flight.
+
+| Request | Answer |
+|-|-|
+| `PEAK flight [window]` | `exact peak=N at=T`, or `unknown lower_bound=N at=T reason=R`, where R is `missing` or `conflict`. If no reading has arrived in the window, `N at=T` is `none`. |
+| `RECORD flight [window]` | The flight's stage, and then a line for each reading (`time tension`) and each gap, in order of time. |
+| `GAPS flight [window]` | The same, with only the gaps, which name the packets to send again. |
+| `STATUS flight` | The stage and the counts, as in `incomplete packets=2/3 readings=5`. |
+
+A listing's last line is `done`, or `next T`. For the next page, ask again with T as `from`.
+
+A **gap** is all the time between the readings on either side of the missing packets, since those could have had any rate. Until `END` arrives, the time after the highest-numbered packet is a gap too, shown as `packets=7..?`.
+
+The **stage** is `open` until `END` arrives, and then `incomplete` or `complete`. After a conflict it's `disputed` for good, and each of the flight's peaks is unknown.
+
+### Errors
+
+| Reason | Meaning |
+|-|-|
+| `invalid PART` | That part of the request is wrong. This reply names just the request's first word. |
+| `conflict` | The message can't be true along with the earlier ones. It reuses a number for other readings, is out of order in time, or disagrees with the count. It isn't saved. |
+| `no_such_flight` | Nothing has arrived under that name. |
+| `busy` | 32 queries are already running. Ask again. The sensor never gets this. |
+| `down` | The disk failed, or the server is out of room or stopping. A message may or may not have been saved, so send it again. |
+
+## What's proved
+
+These take the store's word for its tables.
+
+- **An exact peak is the true one.** Take any flight, at any rates, of which the server holds any of the packets, and either the right count or none. A peak that it finds to be exact is a real reading at its true time, and no reading in the window is higher, even in the packets that never arrived. A lower bound is a real reading in the window.
+- A reading's time is its packet's start, plus that packet's spacing for each reading before it.
+- Between two packets, there's a gap exactly if a number was skipped and the window reaches between their readings. The rates play no part.
+- A packet that's accepted is in the table just as it was parsed. Sending it again is a duplicate, which adds no readings.
+- No change alters or removes a saved packet, or a flight's end.
+- A conflict puts its flight in dispute for good, and a disputed flight has no exact peak.
+
+## What's only tested
+
+- That the peak does come out exact whenever the window is complete, and that a lower bound is the highest reading seen. Random flights are compared with a plain model, as are the record and the gaps.
+- Which messages are accepted and which are conflicts, and the counts in `STATUS`.
+- Parsing, looking up the flight that a query names, the wording of replies, and paging.
+- That confirmed packets survive crashes, power failures and disk faults, and that packets can arrive at the same time.
+- An hour's flight at 1,000 readings a second goes through the built server in test/run.stet. By hand, a day's flight at that rate took 14 s to load and under 40 MB of memory, and its peak took 0.8 s.
+
+## How it's built
+
+- **packets.stet** places readings in time, **timeline.stet** finds gaps, and **peaks.stet** finds and judges a peak.
+- **state.stet** has the saved tables, and decides whether to accept a message.
+- **queries.stet** and **pages.stet** answer the engineer, and **protocol.stet** parses requests.
+- **talk.stet** takes one datagram to its reply, and **main.stet** owns the socket.
