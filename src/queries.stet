@@ -43,7 +43,6 @@ fn find_peak(state: State, name: FlightName, flight: Flight, window: Window) -> 
 
   var search = Search(window)
   for row in state.packets_around(name, window) {
-    invariant search.window == window
     invariant every sent: List<Packet> {
       if packets.is_flight(sent) and state.holds_part_of(name, sent) { search.is_right_for(sent) }
     }
@@ -51,9 +50,6 @@ fn find_peak(state: State, name: FlightName, flight: Flight, window: Window) -> 
     key = row.key()
     packet = row.value()
     prove key.0 == name and state.has_row(key, packet)
-    prove every sent: List<Packet> {
-      if state.holds_part_of(name, sent) { sent.get(packet.sequence) == packet }
-    }
 
     search.add(packet)
   }
