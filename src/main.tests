@@ -33,6 +33,13 @@ test "a bad request gets an error, and anything else gets no reply" {
   })
 }
 
+test "nothing is saved from a datagram with two lines" {
+  with_server(() => {
+    expect send("DATA b 0 0 1 5\n6 7") == "ERR DATA invalid newline"
+    expect send("STATUS b") == "ERR STATUS b no_such_flight"
+  })
+}
+
 test "a confirmed packet survives a power failure" {
   with_server(() => {
     expect send("DATA kite 0 0 1 10") == "OK DATA kite 0 stored"

@@ -61,8 +61,11 @@ pub fn verb_of(datagram: [u8]) -> Verb? {
 }
 
 pub fn parse(verb: Verb, datagram: [u8]) -> Request fails Invalid {
+  // A request is one whole line, and no such line is refused for its newline.
+  claim (fails :newline) == not is_one_line(datagram)
+
   // A packet that its sender cut short would otherwise pass for a whole one with fewer readings.
-  if not datagram.ends_with("\n") { fail :newline }
+  if datagram.find('\n') != datagram.size - 1 { fail :newline }
 
   words = (datagram.utf8() else fail :arguments).words().list()
   [_, name, ..] = words[..] else fail :arguments
@@ -113,3 +116,17 @@ fn parse_count(word: Str) -> PacketCount? { PacketCount.of(try word.parse_digits
 fn parse_time(word: Str) -> Time? { Time.of((try Seconds.read(word)).units) }
 
 fn parse_tension(word: Str) -> Tension? { Tension.of(try Newtons.read(word)) }
+
+// ## Terms for claims
+
+spec fn is_one_line(datagram: [u8]) -> Bool {
+  datagram.size > 0
+    and every at in 0..datagram.size { (datagram[at] == '\n') == (at == datagram.size - 1) }
+}
+
+// Wherever a valid request is cut short, what's left is refused.
+pub proof fn cut_request_is_refused(verb: Verb, datagram: [u8], size: Size) {
+  require size < datagram.size
+
+  claim if parse(verb, datagram) succeeds { parse(verb, datagram[..size]) fails :newline }
+}

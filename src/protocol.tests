@@ -24,6 +24,14 @@ test "a request that was cut short anywhere is refused" {
   expect parse(:data, whole[..each(0..whole.size)]) fails :newline
 }
 
+test "a datagram with a second line is refused" {
+  expect parsed("DATA b 0 0 1 5\n6 7") fails :newline
+  expect parsed("DATA b 0 0 1 5\r\n6 7\r") fails :newline
+  expect parsed("DATA b 0 0 1 5\n") fails :newline
+  expect parsed("\nDATA b 0 0 1 5") fails :newline
+  expect parsed("PEAK b\n1 2") fails :newline
+}
+
 test "an end has one count" {
   expect parsed("END kite 4294967296").action == :report(:end(1 << 32))
   expect parsed("END kite {each("-1", "x", "4294967297")}") fails :count
