@@ -47,6 +47,12 @@ pub fn fits_between(before: Packet?, packet: Packet, after: Packet?) -> Bool {
   fits_before and fits_after
 }
 
+// Whether this could be one of a flight's `total` packets. Those after it need a nanosecond each
+// too.
+pub fn Packet.fits_in(self, total: PacketCount) -> Bool {
+  0 <= total - 1 - @sequence <= max_time - @last_time()
+}
+
 fn Packet.can_precede(self, later: Packet) -> Bool {
   0 < later.sequence - @sequence <= later.start - @last_time()
 }

@@ -67,6 +67,18 @@ test "a disputed flight has no exact peak" {
   expect ask(saved, "PEAK k") == "unknown lower_bound=5 at=0 reason=conflict"
 }
 
+test "an end has to leave time on the clock for the packets that are missing" {
+  last = "DATA k 0 3999999999.999999999 1 5"
+  expect ask(received([last, "END k 2"]), "PEAK k")
+    == "unknown lower_bound=5 at=3999999999.999999999 reason=missing"
+  expect ask(received([last, "END k 3"]), "STATUS k") == "disputed packets=1/? readings=1"
+  expect ask(received(["END k 3", last]), "STATUS k") == "disputed packets=0/3 readings=0"
+
+  // With no time left for packet 1, its gap would touch no window, and this would pass for exact.
+  expect ask(received(["DATA k 0 4000000000 1 5", "END k 2"]), "PEAK k")
+    == "unknown lower_bound=5 at=4000000000 reason=conflict"
+}
+
 test "another flight's packets don't fill a gap" {
   saved = received(["DATA j 0 0 1 9", "DATA k 1 5 1 7", "DATA k1 0 0 1 9", "END k 2"])
   expect ask(saved, "PEAK k") == "unknown lower_bound=7 at=5 reason=missing"

@@ -123,7 +123,7 @@ fn State.add_packet(edit self, name: FlightName, edit flight: Flight, packet: Pa
     return if held == packet { :duplicate } else { :conflict }
   }
 
-  if flight.total is some(total) and packet.sequence >= total { return :conflict }
+  if flight.total is some(total) and not packet.fits_in(total) { return :conflict }
 
   before = @packets.all().under(name).before(key).reversed().limit(1).values().pop()
   after = @packets.all().under(name).after(key).limit(1).values().pop()
@@ -141,7 +141,7 @@ fn State.add_end(self, name: FlightName, edit flight: Flight, total: PacketCount
   }
 
   latest = @packets.all().under(name).reversed().limit(1).values().pop()
-  if latest is some(packet) and packet.sequence >= total { return :conflict }
+  if latest is some(packet) and not packet.fits_in(total) { return :conflict }
 
   flight.total = total
   :stored
