@@ -63,6 +63,18 @@ pub spec fn Packet.true_time(self, index: Int) -> Int { @start + index * @spacin
 
 pub spec fn Packet.true_end(self) -> Int { @true_time(@samples.size - 1) }
 
+// Readings go forward in time, so every packet takes at least a nanosecond. These three say whether
+// that leaves room for the packets before this one, between it and a later one, and after it.
+pub spec fn Packet.has_room_before(self) -> Bool { @start >= @sequence }
+
+pub spec fn Packet.has_room_until(self, later: Packet) -> Bool {
+  @sequence < later.sequence and @true_end() + (later.sequence - @sequence) <= later.start
+}
+
+pub spec fn Packet.has_room_after(self, total: Int) -> Bool {
+  @sequence < total and @true_end() + (total - @sequence - 1) <= max_time
+}
+
 // Whether these could be all the packets that a sensor sent in one flight, at whatever rates.
 pub spec fn is_flight(sent: [Packet]) -> Bool {
   every i in 0..sent.size {

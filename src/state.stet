@@ -64,10 +64,17 @@ pub State is saved_state.Stored {
     kept_ends_are_fixed =
       tx.keeps_rule("a flight's end is never changed or removed", ends_are_fixed)
     proved require kept_ends_are_fixed
+
+    // This one is proved of every change, and never runs.
+    if not tx.skips_proof {
+      proved require if before.is_valid() { after.is_valid() }
+    }
   }
 }
 
 pub fn State.new() -> State { State {} }
+
+pub proof fn new_state_is_valid() { claim State {}.is_valid() }
 
 pub fn State.flight(self, name: FlightName) -> Flight? { @flights.get(name) }
 
@@ -106,6 +113,13 @@ pub fn State.receive(edit self, name: FlightName, message: Message) -> Receipt {
 
   claim if result is :conflict { @flights.row(name)?.is_disputed == true }
 
+  // **Conflicts.** A message is refused exactly if it contradicts itself or one that's saved.
+  claim if (old self).is_valid() {
+    (result is :conflict) == not (old self).admits(name, message)
+  }
+
+  claim if (old self).is_valid() { @is_valid() }
+
   var flight = @flights.get(name) else Flight {}
   receipt = match message {
     :packet(packet) => @add_packet(name, edit flight, packet)
@@ -124,10 +138,7 @@ fn State.add_packet(edit self, name: FlightName, edit flight: Flight, packet: Pa
   }
 
   if flight.total is some(total) and not packet.fits_in(total) { return :conflict }
-
-  before = @packets.all().under(name).before(key).reversed().limit(1).values().pop()
-  after = @packets.all().under(name).after(key).limit(1).values().pop()
-  if not packets.fits_between(before, packet, after) { return :conflict }
+  if not @has_room_for(name, packet) { return :conflict }
 
   @packets.insert(key, packet)
   flight.packets += 1
@@ -140,14 +151,127 @@ fn State.add_end(self, name: FlightName, edit flight: Flight, total: PacketCount
     return if held == total { :duplicate } else { :conflict }
   }
 
-  latest = @packets.all().under(name).reversed().limit(1).values().pop()
-  if latest is some(packet) and not packet.fits_in(total) { return :conflict }
+  if not @can_end_at(name, total) { return :conflict }
 
   flight.total = total
   :stored
 }
 
+// The saved packets agree with each other, so it's enough to look at the nearest on each side.
+fn State.has_room_for(self, name: FlightName, packet: Packet) -> Bool {
+  claim if @is_in_order(name) and @packet(name, packet.sequence) is none {
+    result == (packet.has_room_before() and @packets_agree_with(name, :packet(packet)))
+  }
+
+  before = @last_through(name, packet.sequence)
+  after = @first_from(name, packet.sequence)
+  packets.fits_between(before, packet, after)
+}
+
+fn State.can_end_at(self, name: FlightName, total: PacketCount) -> Bool {
+  claim if @is_in_order(name) { result == @packets_agree_with(name, :end(total)) }
+
+  latest = @last_through(name, packets.max_packets - 1) else return true
+  latest.fits_in(total)
+}
+
+// Returns the highest-numbered packet, up to and including `number`.
+fn State.last_through(self, name: FlightName, number: Sequence) -> Packet? {
+  claim if @is_numbered(name) and result is some(found) {
+    found.sequence <= number and @packet(name, found.sequence) == found
+  }
+
+  claim if @is_numbered(name) {
+    every other: Sequence {
+      if other <= number and @packet(name, other) is not none {
+        result is some(found) and other <= found.sequence
+      }
+    }
+  }
+
+  (key, packet) =
+    try @packets.all().under(name).through((name, number)).reversed().limit(1).to_list().pop()
+  prove key.0 == name and key.1 <= number and @packet(name, key.1) == packet
+  prove every other: Sequence {
+    if other <= number and @packet(name, other) is not none { other <= key.1 }
+  }
+
+  packet
+}
+
+// Returns the lowest-numbered packet, from `number` on.
+fn State.first_from(self, name: FlightName, number: Sequence) -> Packet? {
+  claim if @is_numbered(name) and result is some(found) {
+    found.sequence >= number and @packet(name, found.sequence) == found
+  }
+
+  claim if @is_numbered(name) {
+    every other: Sequence {
+      if other >= number and @packet(name, other) is not none {
+        result is some(found) and other >= found.sequence
+      }
+    }
+  }
+
+  (key, packet) = try @packets.all().under(name).from((name, number)).limit(1).to_list().pop()
+  prove key.0 == name and key.1 >= number and @packet(name, key.1) == packet
+  prove every other: Sequence {
+    if other >= number and @packet(name, other) is not none { other >= key.1 }
+  }
+
+  packet
+}
+
 // ## Terms for claims
+
+pub spec fn State.packet(self, name: Text, number: Sequence) -> Packet? {
+  @packets.row((name, number))
+}
+
+pub spec fn State.total(self, name: Text) -> PacketCount? { @flights.row(name)?.total }
+
+// What's true of a new server, and after every change. The claims about answers rest on it.
+pub spec fn State.is_valid(self) -> Bool {
+  every name: Text { @is_in_order(name) }
+}
+
+// Whether a flight's packets agree with each other and with its end.
+pub spec fn State.is_in_order(self, name: Text) -> Bool {
+  @is_numbered(name) and every number: Sequence {
+    if @packet(name, number) is some(packet) { @admits(name, :packet(packet)) }
+  }
+}
+
+spec fn State.is_numbered(self, name: Text) -> Bool {
+  every number: Sequence {
+    if @packet(name, number) is some(packet) { packet.sequence == number }
+  }
+}
+
+// Whether one sensor could have sent this message as well as each of those that are saved.
+pub spec fn State.admits(self, name: Text, message: Message) -> Bool {
+  message.is_possible()
+    and (if @total(name) is some(total) { message.agrees_with(:end(total)) })
+    and @packets_agree_with(name, message)
+}
+
+pub spec fn State.packets_agree_with(self, name: Text, message: Message) -> Bool {
+  every number: Sequence {
+    if @packet(name, number) is some(packet) { message.agrees_with(:packet(packet)) }
+  }
+}
+
+pub spec fn Message.is_possible(self) -> Bool {
+  if self is :packet(packet) { packet.has_room_before() }
+}
+
+pub spec fn Message.agrees_with(self, other: Message) -> Bool {
+  match (self, other) {
+    (:packet(a), :packet(b)) => a == b or a.has_room_until(b) or b.has_room_until(a)
+    (:packet(packet), :end(total)) | (:end(total), :packet(packet)) => packet.has_room_after(total)
+    (:end(a), :end(b)) => a == b
+  }
+}
 
 pub spec fn State.has_row(self, key: PacketKey, packet: Packet) -> Bool {
   @packets.row(key) == packet
