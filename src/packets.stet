@@ -81,3 +81,31 @@ pub spec fn is_flight(sent: [Packet]) -> Bool {
     sent[i].sequence == i and every j in 0..i { sent[j].true_end() < sent[i].start }
   }
 }
+
+// A real flight's packets always leave room for each other.
+pub proof fn flight_has_room(sent: [Packet]) {
+  require is_flight(sent)
+
+  claim every i in 0..sent.size {
+    sent[i].has_room_before() and sent[i].has_room_after(sent.size)
+  }
+
+  claim every i in 0..sent.size {
+    every j in 0..i { sent[j].has_room_until(sent[i]) }
+  }
+
+  prove every i in 0..sent.size {
+    every j in 0..i { sent[j].has_room_until(sent[i]) }
+  } by {
+    room_between(sent, j, i)
+  }
+}
+
+proof fn room_between(sent: [Packet], first: Int, last: Int) {
+  require is_flight(sent), 0 <= first < last < sent.size
+  decreases last
+
+  claim sent[first].has_room_until(sent[last])
+
+  if first < last - 1 { room_between(sent, first, last - 1) }
+}

@@ -120,6 +120,34 @@ pub fn State.receive(edit self, name: FlightName, message: Message) -> Receipt {
 
   claim if (old self).is_valid() { @is_valid() }
 
+  // A message that isn't refused is saved, and nothing else is.
+  claim if (old self).is_valid() { (result is :duplicate) == (old self).holds(name, message) }
+  claim every other: Text {
+    every held: Message {
+      @holds(other, held)
+        == ((old self).holds(other, held)
+          or (other == name and held == message and result is not :conflict))
+    }
+  }
+
+  // Only a conflict puts a flight in dispute.
+  claim every other: Text {
+    @is_disputed(other)
+      == ((old self).is_disputed(other) or (other == name and result is :conflict))
+  }
+
+  // **A working sensor is never refused,** and what's saved stays part of its flight.
+  claim every sent: List<Packet> {
+    if packets.is_flight(sent)
+        and message.is_from(sent)
+        and (old self).is_valid()
+        and (old self).holds_part_of(name, sent) {
+      result is not :conflict and @holds_part_of(name, sent)
+    }
+  } by {
+    (old self).admits_its_flight(name, message, sent)
+  }
+
   var flight = @flights.get(name) else Flight {}
   receipt = match message {
     :packet(packet) => @add_packet(name, edit flight, packet)
@@ -277,9 +305,34 @@ pub spec fn State.has_row(self, key: PacketKey, packet: Packet) -> Bool {
   @packets.row(key) == packet
 }
 
-// Whether every packet that's saved under this name is one of those that were `sent`.
-pub spec fn State.holds_part_of(self, name: FlightName, sent: [Packet]) -> Bool {
-  every key: PacketKey {
-    if key.0 == name and @packets.row(key) is some(packet) { sent.get(packet.sequence) == packet }
+pub spec fn State.holds(self, name: Text, message: Message) -> Bool {
+  match message {
+    :packet(packet) => @packet(name, packet.sequence) == packet
+    :end(total) => @total(name) == total
   }
+}
+
+pub spec fn State.is_disputed(self, name: Text) -> Bool { @flights.row(name)?.is_disputed == true }
+
+// Whether the sensor sends this in the flight whose packets were `sent`.
+pub spec fn Message.is_from(self, sent: [Packet]) -> Bool {
+  match self {
+    :packet(packet) => sent.get(packet.sequence) == packet
+    :end(total) => total == sent.size
+  }
+}
+
+// Whether every packet that's saved under this name was `sent`, and any count is the right one.
+pub spec fn State.holds_part_of(self, name: Text, sent: [Packet]) -> Bool {
+  (@total(name) is none or @total(name) == sent.size) and every number: Sequence {
+    if @packet(name, number) is some(packet) { sent.get(packet.sequence) == packet }
+  }
+}
+
+proof fn State.admits_its_flight(self, name: Text, message: Message, sent: [Packet]) {
+  require packets.is_flight(sent), message.is_from(sent), @holds_part_of(name, sent)
+
+  claim @admits(name, message)
+
+  packets.flight_has_room(sent)
 }
