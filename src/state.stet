@@ -74,7 +74,10 @@ pub State is saved_state.Stored {
 
 pub fn State.new() -> State { State {} }
 
-pub proof fn new_state_is_valid() { claim State {}.is_valid() }
+pub proof fn new_state_is_valid() {
+  claim State {}.is_valid()
+  claim every name: Text { State {}.reflects(name, []) }
+}
 
 pub fn State.flight(self, name: FlightName) -> Flight? { @flights.get(name) }
 
@@ -146,6 +149,19 @@ pub fn State.receive(edit self, name: FlightName, message: Message) -> Receipt {
     }
   } by {
     (old self).admits_its_flight(name, message, sent)
+  }
+
+  // Each flight reflects the messages that were sent to it. See `order_makes_no_difference`.
+  claim every heard: List<Message> {
+    if (old self).is_valid() and (old self).reflects(name, heard) {
+      @reflects(name, heard + [message])
+    }
+  }
+
+  claim every other: Text {
+    every heard: List<Message> {
+      if other != name and (old self).reflects(other, heard) { @reflects(other, heard) }
+    }
   }
 
   var flight = @flights.get(name) else Flight {}
@@ -335,4 +351,49 @@ proof fn State.admits_its_flight(self, name: Text, message: Message, sent: [Pack
   claim @admits(name, message)
 
   packets.flight_has_room(sent)
+}
+
+// Whether a flight is as it should be after these messages. It's disputed exactly if they
+// contradict each other, and otherwise it holds all of them and nothing else.
+pub spec fn State.reflects(self, name: Text, heard: [Message]) -> Bool {
+  @is_disputed(name) == not all_agree(heard)
+    and if all_agree(heard) {
+      every message: Message { @holds(name, message) == heard.has(message) }
+    }
+}
+
+spec fn all_agree(heard: [Message]) -> Bool {
+  every a in heard {
+    a.is_possible() and every b in heard { a.agrees_with(b) }
+  }
+}
+
+// **Order.** Two servers that heard the same messages, in any order and any number of times, agree
+// on whether the flight is disputed. If it isn't, they have the same packets and the same end.
+pub proof fn order_makes_no_difference(
+  a: State,
+  heard_by_a: [Message],
+  b: State,
+  heard_by_b: [Message],
+  name: Text,
+) {
+  require a.is_valid(), a.reflects(name, heard_by_a)
+  require b.is_valid(), b.reflects(name, heard_by_b)
+  require every message: Message { heard_by_a.has(message) == heard_by_b.has(message) }
+
+  claim a.is_disputed(name) == b.is_disputed(name)
+  claim if not a.is_disputed(name) {
+    a.total(name) == b.total(name)
+      and every number: Sequence { a.packet(name, number) == b.packet(name, number) }
+  }
+
+  prove if a.total(name) is some(total) { a.holds(name, :end(total)) }
+  prove if b.total(name) is some(total) { b.holds(name, :end(total)) }
+  prove every number: Sequence {
+    if a.packet(name, number) is some(packet) { a.holds(name, :packet(packet)) }
+  }
+
+  prove every number: Sequence {
+    if b.packet(name, number) is some(packet) { b.holds(name, :packet(packet)) }
+  }
 }
