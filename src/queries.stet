@@ -8,6 +8,16 @@ import ./timeline { Cursor, Window }
 
 // Returns none if the server hasn't heard of the flight.
 pub fn answer(state: State, name: FlightName, query: Query) -> Text? {
+  claim (result is none) == not state.has_flight(name)
+
+  // **Status.** A flight is called complete exactly if it has its end and all of its packets, and
+  // isn't disputed.
+  claim if state.is_valid() and query is :status and result is some(text) {
+    text.starts_with("complete") == (state.is_complete(name) and not state.is_disputed(name))
+  } by {
+    state.counts_show_completeness(name)
+  }
+
   flight = try state.flight(name)
   match query {
     :status => status(flight)

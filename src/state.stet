@@ -169,6 +169,16 @@ pub fn State.receive(edit self, name: FlightName, message: Message) -> Receipt {
 
   if receipt is :conflict { flight.is_disputed = true }
   if @flights.get(name) != flight { @flights.put(name, flight) }
+
+  prove every other: Text {
+    if (old self).is_counted(other) { @is_counted(other) }
+  } by {
+    counts_stay(old self, self, other, packets.max_packets)
+    if other == name and message is :packet(packet) and receipt is :stored {
+      counts_grow(old self, self, name, packet, packets.max_packets)
+    }
+  }
+
   receipt
 }
 

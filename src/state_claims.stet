@@ -5,11 +5,13 @@ pub spec fn State.packet(self, name: Text, number: Sequence) -> Packet? {
   @packets.row((name, number))
 }
 
+pub spec fn State.has_flight(self, name: Text) -> Bool { @flights.row(name) is not none }
+
 pub spec fn State.total(self, name: Text) -> PacketCount? { @flights.row(name)?.total }
 
 // What's true of a new server, and after every change. The claims about answers rest on it.
 pub spec fn State.is_valid(self) -> Bool {
-  every name: Text { @is_in_order(name) }
+  every name: Text { @is_in_order(name) and @is_counted(name) }
 }
 
 // Whether a flight's packets agree with each other and with its end.
@@ -131,7 +133,98 @@ pub proof fn order_makes_no_difference(
   }
 }
 
+// ## Counts
+
+pub spec fn State.summary(self, name: Text) -> Flight { @flights.row(name) else Flight {} }
+
+// Whether a flight's counts are those of its saved packets.
+pub spec fn State.is_counted(self, name: Text) -> Bool {
+  counts = @counts_below(name, packets.max_packets)
+  @summary(name).packets == counts.packets and @summary(name).readings == counts.readings
+}
+
+pub spec data Counts { packets: Int = 0, readings: Int = 0 }
+
+pub spec fn State.counts_below(self, name: Text, limit: PacketCount) -> Counts {
+  opaque
+
+  if limit == 0 { return Counts {} }
+  earlier = @counts_below(name, limit - 1)
+  packet = @packet(name, limit - 1) else return earlier
+  Counts { packets: earlier.packets + 1, readings: earlier.readings + packet.samples.size }
+}
+
+// Whether the flight has ended, and none of its packets is missing.
+pub spec fn State.is_complete(self, name: Text) -> Bool {
+  @total(name) is some(total) and every number: Sequence {
+    if number < total { @packet(name, number) is not none }
+  }
+}
+
+// So the counts alone tell whether a flight is complete.
+pub proof fn State.counts_show_completeness(self, name: Text) {
+  require @is_in_order(name), @is_counted(name)
+
+  claim @is_complete(name) == (@total(name) == @summary(name).packets)
+
+  if @total(name) is some(total) {
+    @counts_are_full(name, total)
+    @counts_stop_at(name, total, packets.max_packets)
+  }
+}
+
+proof fn State.counts_are_full(self, name: Text, limit: PacketCount) {
+  claim @counts_below(name, limit).packets <= limit
+  claim (@counts_below(name, limit).packets == limit) == every number: Sequence {
+    if number < limit { @packet(name, number) is not none }
+  }
+
+  if limit > 0 { @counts_are_full(name, limit - 1) }
+}
+
+proof fn State.counts_stop_at(self, name: Text, total: PacketCount, limit: PacketCount) {
+  require total <= limit,
+    every number: Sequence {
+      if number >= total { @packet(name, number) is none }
+    }
+
+  claim @counts_below(name, limit) == @counts_below(name, total)
+
+  if limit > total { @counts_stop_at(name, total, limit - 1) }
+}
+
+proof fn counts_stay(before: State, after: State, name: Text, limit: PacketCount) {
+  claim if every number: Sequence { after.packet(name, number) == before.packet(name, number) } {
+    after.counts_below(name, limit) == before.counts_below(name, limit)
+  }
+
+  if limit > 0 { counts_stay(before, after, name, limit - 1) }
+}
+
+proof fn counts_grow(before: State, after: State, name: Text, added: Packet, limit: PacketCount) {
+  require before.packet(name, added.sequence) is none, after.packet(name, added.sequence) == added
+  require every number: Sequence {
+    number == added.sequence or after.packet(name, number) == before.packet(name, number)
+  }
+
+  spec was = before.counts_below(name, limit)
+  spec now = after.counts_below(name, limit)
+  claim if added.sequence < limit {
+    now.packets == was.packets + 1 and now.readings == was.readings + added.samples.size
+  } else {
+    now == was
+  }
+
+  if limit > 0 { counts_grow(before, after, name, added, limit - 1) }
+}
+
+// ## A new server
+
 pub proof fn new_state_is_valid() {
   claim State {}.is_valid()
   claim every name: Text { State {}.reflects(name, []) }
+
+  prove every name: Text { State {}.is_counted(name) } by {
+    State {}.counts_stop_at(name, 0, packets.max_packets)
+  }
 }
