@@ -52,7 +52,7 @@ fn find_peak(state: State, name: FlightName, flight: Flight, window: Window) -> 
   claim if flight.is_disputed { result is :unknown(_, :conflict) }
 
   var search = Search(window)
-  for row in state.packets_around(name, window) {
+  for row in state.packets_in(name, state.span_around(name, window)) {
     invariant every sent: List<Packet> {
       if packets.is_flight(sent) and state.holds_part_of(name, sent) { search.is_right_for(sent) }
     }
@@ -90,7 +90,7 @@ fn listing(
   with_readings: Bool,
 ) -> Text {
   var page = Page(), cursor = Cursor {}
-  for row in state.packets_around(name, window) {
+  for row in state.packets_in(name, state.span_around(name, window)) {
     packet = row.value()
     if cursor.gap_before(packet, window) is some(gap) { page.add_gap(gap) }
     if with_readings { list_readings(edit page, packet, window) }

@@ -78,19 +78,42 @@ pub fn State.new() -> State { State {} }
 
 pub fn State.flight(self, name: FlightName) -> Flight? { @flights.get(name) }
 
-// Walks the packets that have readings in the window, in order. It also takes in a neighbor on each
-// side, which shows where any gap at the window's edge ends. It's inline so that a proof about
-// the caller's loop knows which rows it gets.
-pub inline fn State.packets_around(
+// The packets with these numbers, and those between them.
+pub data Span { first: Sequence = 0, last: Sequence = packets.max_packets - 1 }
+
+// Returns a span with all the packets that have readings in the window. It also takes in a neighbor
+// on each side, which shows where any gap at the window's edge ends.
+pub fn State.span_around(self, name: FlightName, window: Window) -> Span {
+  claim @surrounds(name, result, window)
+
+  // A proof doesn't know what an index on disk holds. So the index only proposes where to narrow
+  // the span, and the packet itself decides.
+  var span = Span {}
+  earlier = @packets.all_by(it => it.start).under(name).through((name, window.from)).reversed()
+  if earlier.limit(1).keys().pop() is some((_, number))
+      and @packets.get((name, number)) is some(packet)
+      and packet.start <= window.from {
+    span.first = number
+  }
+
+  later = @packets.all_by(it => it.start).under(name).after((name, window.to))
+  if later.limit(1).keys().pop() is some((_, number))
+      and @packets.get((name, number)) is some(packet)
+      and packet.start > window.to {
+    span.last = number
+  }
+
+  span
+}
+
+// Walks the span's packets in order. It's inline so that a proof about the caller's loop knows
+// which rows it gets.
+pub inline fn State.packets_in(
   self,
   name: FlightName,
-  window: Window,
+  span: Span,
 ) -> store.Iter<PacketKey, Packet, store.OnDisk> {
-  earlier = @packets.all_by(it => it.start).under(name).through((name, window.from)).reversed()
-  later = @packets.all_by(it => it.start).under(name).after((name, window.to))
-  first = earlier.limit(1).keys().pop()?.1 else 0
-  last = later.limit(1).keys().pop()?.1 else (packets.max_packets - 1)
-  @packets.all().under(name).from((name, first)).through((name, last))
+  @packets.all().under(name).from((name, span.first)).through((name, span.last))
 }
 
 // A flight begins with whichever of its messages arrives first.

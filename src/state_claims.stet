@@ -133,6 +133,13 @@ pub proof fn order_makes_no_difference(
   }
 }
 
+// Whether nothing outside the span could matter to the window.
+pub spec fn State.surrounds(self, name: Text, span: Span, window: Window) -> Bool {
+  (span.first == 0 or (@packet(name, span.first) is some(first) and first.start <= window.from))
+    and (span.last == packets.max_packets - 1
+      or (@packet(name, span.last) is some(last) and last.start > window.to))
+}
+
 // ## Counts
 
 pub spec fn State.summary(self, name: Text) -> Flight { @flights.row(name) else Flight {} }

@@ -64,6 +64,22 @@ pub fn Cursor.gap_at_end(self, total: PacketCount?, window: Window) -> Gap? {
 
 // ## Terms for claims
 
+pub spec fn Gap.has_packet(self, number: Int) -> Bool {
+  @first <= number and if @last is some(last) { number <= last }
+}
+
+pub spec fn Gap.first_time(self) -> Int {
+  if @after is some(time) { time + 1 } else { 0 }
+}
+
+pub spec fn Gap.last_time(self) -> Int {
+  if @before is some(time) { time - 1 } else { packets.max_time }
+}
+
+pub spec fn Gap.reaches(self, window: Window) -> Bool {
+  @first_time() <= window.to and window.from <= @last_time()
+}
+
 spec fn Cursor.precedes(self, time: Int) -> Bool {
   if @latest is some(latest) { latest < time }
 }

@@ -1,0 +1,176 @@
+// What a gap is, for the claims about peaks and listings, and why a walk through a flight finds
+// each one. None of this runs.
+import ./packets { Packet, PacketCount, Sequence, Time }
+import ./state { Span, State }
+import ./timeline { Cursor, Gap, Window }
+
+// Whether packet `number` is missing and could have a reading at `time`, going by what has arrived.
+// Until the end arrives, any packet may be followed by another.
+pub spec fn could_be_at(saved: State, name: Text, number: PacketCount, time: Time) -> Bool {
+  (if saved.total(name) is some(total) { number < total }) and every other: Sequence {
+    if saved.packet(name, other) is some(packet) {
+      (other < number and packet.true_end() < time) or (other > number and time < packet.start)
+    }
+  }
+}
+
+// Whether no missing packet could fall within the window.
+pub spec fn is_settled(saved: State, name: Text, window: Window) -> Bool {
+  every number: PacketCount {
+    every time: Time {
+      if window.from <= time <= window.to { not could_be_at(saved, name, number, time) }
+    }
+  }
+}
+
+// Whether this is a whole run of missing packets, with the true times on either side of it.
+pub spec fn is_gap(saved: State, name: Text, gap: Gap) -> Bool {
+  begins = is_at(saved, name, Cursor { next: gap.first, latest: gap.after })
+  ends = match (gap.last, gap.before) {
+    (none, none) => saved.total(name) is none
+    (some(last), none) =>
+      gap.first <= last and saved.total(name) is some(total) and total == last + 1
+    (some(last), some(time)) => gap.first <= last < packets.max_packets - 1
+      and saved.packet(name, last + 1) is some(next)
+      and next.start == time
+    (none, some(_)) => false
+  }
+
+  begins and ends and every number: Sequence {
+    if gap.has_packet(number) { saved.packet(name, number) is none }
+  }
+}
+
+// Whether the cursor is at the start of the flight, or just past a saved packet.
+pub spec fn is_at(saved: State, name: Text, cursor: Cursor) -> Bool {
+  match cursor.latest {
+    none => cursor.next == 0
+    some(time) => cursor.next > 0
+      and saved.packet(name, cursor.next - 1) is some(packet)
+      and packet.true_end() == time
+  }
+}
+
+// **Gaps.** A missing packet could be at just those times that its gap covers.
+pub proof fn gaps_cover_the_missing(saved: State, name: Text, number: PacketCount, time: Time) {
+  require saved.is_in_order(name)
+
+  claim could_be_at(saved, name, number, time) == any gap: Gap {
+    is_gap(saved, name, gap)
+      and gap.has_packet(number)
+      and gap.first_time() <= time <= gap.last_time()
+  }
+
+  prove every gap: Gap {
+    if is_gap(saved, name, gap)
+        and gap.has_packet(number)
+        and gap.first_time() <= time <= gap.last_time() {
+      could_be_at(saved, name, number, time)
+    }
+  }
+
+  if could_be_at(saved, name, number, time) {
+    spec gap = gap_around(saved, name, number)
+    prove is_gap(saved, name, gap)
+    prove gap.has_packet(number) and gap.first_time() <= time <= gap.last_time()
+  }
+}
+
+// So a window is settled exactly if no gap reaches into it.
+pub proof fn settled_means_no_gap(saved: State, name: Text, window: Window) {
+  require saved.is_in_order(name)
+
+  claim is_settled(saved, name, window)
+    == every gap: Gap { not (is_gap(saved, name, gap) and gap.reaches(window)) }
+
+  prove every gap: Gap {
+    if is_gap(saved, name, gap) and gap.reaches(window) { not is_settled(saved, name, window) }
+  } by {
+    spec time = max(gap.first_time(), window.from)
+    prove gap.has_packet(gap.first) and time <= gap.last_time() and time <= window.to
+    gaps_cover_the_missing(saved, name, gap.first, time)
+    prove could_be_at(saved, name, gap.first, time)
+  }
+
+  if every gap: Gap { not (is_gap(saved, name, gap) and gap.reaches(window)) } {
+    prove every number: PacketCount {
+      every time: Time {
+        if window.from <= time <= window.to { not could_be_at(saved, name, number, time) }
+      }
+    } by {
+      gaps_cover_the_missing(saved, name, number, time)
+    }
+  }
+}
+
+spec fn gap_around(saved: State, name: Text, number: PacketCount) -> Gap {
+  first = run_start(saved, name, number)
+  end = run_end(saved, name, number)
+  after: Time? = if first > 0 and saved.packet(name, first - 1) is some(packet) {
+    packet.last_time()
+  } else {
+    none
+  }
+
+  if end > 0 and end < packets.max_packets and saved.packet(name, end) is some(next) {
+    return Gap { first, last: end - 1, after, before: next.start }
+  }
+
+  last: Sequence? = if saved.total(name) is some(total) and total > 0 { total - 1 } else { none }
+  Gap { first, last, after, before: none }
+}
+
+// The number after that of the nearest saved packet below `number`, or else 0.
+spec fn run_start(saved: State, name: Text, number: PacketCount) -> PacketCount {
+  opaque
+
+  claim result <= number and (result == 0 or saved.packet(name, result - 1) is not none)
+  claim every other: Sequence {
+    if result <= other < number { saved.packet(name, other) is none }
+  }
+
+  if number == 0 or saved.packet(name, number - 1) is not none { return number }
+  run_start(saved, name, number - 1)
+}
+
+// The number of the nearest saved packet from `number` on, or else `max_packets`.
+spec fn run_end(saved: State, name: Text, number: PacketCount) -> PacketCount {
+  opaque
+
+  decreases packets.max_packets - number
+  claim result >= number
+    and (result == packets.max_packets or saved.packet(name, result) is not none)
+  claim every other: Sequence {
+    if number <= other < result { saved.packet(name, other) is none }
+  }
+
+  if number == packets.max_packets or saved.packet(name, number) is not none { return number }
+  run_end(saved, name, number + 1)
+}
+
+// **A late packet settles the answer.** It's enough to have every packet from one that starts by
+// the time the window does, through one that lasts until it ends. The flight's first and last will
+// do.
+pub proof fn unbroken_run_settles(
+  saved: State,
+  name: Text,
+  first: Packet,
+  last: Packet,
+  window: Window,
+) {
+  require saved.packet(name, first.sequence) == first, saved.packet(name, last.sequence) == last
+  require first.sequence == 0 or first.start <= window.from
+  require last.true_end() >= window.to
+    or (saved.total(name) is some(total) and total == last.sequence + 1)
+  require every number: Sequence {
+    if first.sequence < number < last.sequence { saved.packet(name, number) is not none }
+  }
+
+  claim is_settled(saved, name, window)
+}
+
+pub proof fn complete_flight_is_settled(saved: State, name: Text, window: Window) {
+  require saved.is_complete(name)
+
+  claim is_settled(saved, name, window)
+}
