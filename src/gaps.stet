@@ -174,3 +174,89 @@ pub proof fn complete_flight_is_settled(saved: State, name: Text, window: Window
 
   claim is_settled(saved, name, window)
 }
+
+// ## Walking a span
+
+// Whether a walk through the span has got as far as the cursor, with `left` still to come.
+pub spec fn is_walking(
+  saved: State,
+  name: Text,
+  span: Span,
+  cursor: Cursor,
+  left: SpecMap<(Text, Sequence), Packet>,
+) -> Bool {
+  is_at(saved, name, cursor)
+    and (cursor.next == 0 or span.first < cursor.next)
+    and every number: Sequence {
+      left.has((name, number))
+        == (max(span.first, cursor.next) <= number <= span.last
+          and saved.packet(name, number) is not none)
+    }
+}
+
+// Whether going from the cursor to this packet skips nothing that matters to the window.
+pub spec fn is_next(
+  saved: State,
+  name: Text,
+  cursor: Cursor,
+  packet: Packet,
+  window: Window,
+) -> Bool {
+  is_at(saved, name, cursor)
+    and saved.packet(name, packet.sequence) == packet
+    and cursor.next <= packet.sequence
+    and ((cursor.next == 0 and packet.start <= window.from) or every number: Sequence {
+      if cursor.next <= number < packet.sequence { saved.packet(name, number) is none }
+    })
+}
+
+// Whether no packet after the cursor matters to the window.
+pub spec fn is_finished(saved: State, name: Text, cursor: Cursor, window: Window) -> Bool {
+  is_at(saved, name, cursor)
+    and ((cursor.latest is some(time) and time > window.to) or every number: Sequence {
+      if cursor.next <= number { saved.packet(name, number) is none }
+    })
+}
+
+pub proof fn finds_gap_before(
+  saved: State,
+  name: Text,
+  cursor: Cursor,
+  packet: Packet,
+  window: Window,
+) {
+  require saved.is_in_order(name), is_next(saved, name, cursor, packet, window)
+
+  claim if cursor.gap_before(packet, window) is some(gap) {
+    is_gap(saved, name, gap)
+      and gap.reaches(window)
+      and gap.first == cursor.next
+      and gap.after == cursor.latest
+      and gap.before == packet.start
+  }
+
+  claim every gap: Gap {
+    if is_gap(saved, name, gap)
+        and gap.reaches(window)
+        and cursor.next <= gap.first <= packet.sequence {
+      cursor.gap_before(packet, window) == gap
+    }
+  }
+}
+
+pub proof fn finds_gap_at_end(saved: State, name: Text, cursor: Cursor, window: Window) {
+  require saved.is_in_order(name), is_finished(saved, name, cursor, window)
+
+  claim if cursor.gap_at_end(saved.total(name), window) is some(gap) {
+    is_gap(saved, name, gap)
+      and gap.reaches(window)
+      and gap.first == cursor.next
+      and gap.after == cursor.latest
+  }
+
+  claim every gap: Gap {
+    if is_gap(saved, name, gap) and gap.reaches(window) and cursor.next <= gap.first {
+      cursor.gap_at_end(saved.total(name), window) == gap
+    }
+  }
+}

@@ -11,9 +11,9 @@ pub type Peak = exact(Reading?) | unknown(lower_bound: Reading?, reason: Doubt)
 // Takes a flight's packets one at a time and in order, so a long flight needn't fit in memory.
 pub type Search {
   pub readonly window: Window,
-  cursor: Cursor = Cursor {},
-  highest: Reading? = none,
-  has_gap: Bool = false,
+  pub readonly cursor: Cursor = Cursor {},
+  pub readonly highest: Reading? = none,
+  pub readonly has_gap: Bool = false,
 }
 
 pub fn Search.new(window: Window) -> Search {
@@ -25,6 +25,9 @@ pub fn Search.new(window: Window) -> Search {
 
 pub fn Search.add(edit self, packet: Packet) {
   claim @window == old @window
+  claim @cursor == Cursor.past(packet)
+  claim @has_gap == (old @has_gap or (old @cursor).gap_before(packet, @window) is not none)
+  claim is_higher_of(@highest, old @highest, packet, @window)
   claim every sent: List<Packet> {
     if packets.is_flight(sent)
         and sent.get(packet.sequence) == packet
@@ -58,9 +61,20 @@ fn highest_of(so_far: Reading?, packet: Packet, window: Window) -> Reading? {
   claim tops(result, packet, window)
   claim if so_far is some(earlier) { result is some(best) and best.tension >= earlier.tension }
   claim result == so_far or (result is some(best) and was_taken(best, packet, window))
+  claim is_higher_of(result, so_far, packet, window)
 
   var highest = so_far
   for index in 0..packet.samples.size {
+    invariant highest == so_far
+      or (highest is some(best)
+        and was_taken(best, packet, window)
+        and if so_far is some(earlier) { best.tension > earlier.tension })
+    invariant if highest != so_far and highest is some(best) {
+      best.time < packet.true_time(index) and every i in 0..index {
+        if window.from <= packet.true_time(i) < best.time { packet.samples[i] < best.tension }
+      }
+    }
+
     reading = packet.reading(index)
     if not window.has(reading.time) { continue }
     if highest is some(best) and best.tension >= reading.tension { continue }
@@ -94,13 +108,41 @@ spec fn is_real(highest: Reading?, sent: [Packet], window: Window) -> Bool {
   }
 }
 
-spec fn was_taken(reading: Reading, packet: Packet, window: Window) -> Bool {
+// Whether `highest` is the higher of `so_far` and the packet's readings, and the first if they tie.
+pub spec fn is_higher_of(
+  highest: Reading?,
+  so_far: Reading?,
+  packet: Packet,
+  window: Window,
+) -> Bool {
+  tops(highest, packet, window)
+    and (highest == so_far
+      or (highest is some(best)
+        and was_taken(best, packet, window)
+        and is_first(best, packet, window)
+        and if so_far is some(earlier) { best.tension > earlier.tension }))
+}
+
+// Whether all that the packet read in the window before `best` is lower.
+pub spec fn is_first(best: Reading, packet: Packet, window: Window) -> Bool {
+  every i in 0..packet.samples.size {
+    if window.from <= packet.true_time(i) < best.time { packet.samples[i] < best.tension }
+  }
+}
+
+pub spec fn Peak.reading(self) -> Reading? {
+  match self {
+    :exact(highest) | :unknown(highest, _) => highest
+  }
+}
+
+pub spec fn was_taken(reading: Reading, packet: Packet, window: Window) -> Bool {
   window.from <= reading.time <= window.to and any i in 0..packet.samples.size {
     reading.time == packet.true_time(i) and reading.tension == packet.samples[i]
   }
 }
 
-spec fn tops(highest: Reading?, packet: Packet, window: Window) -> Bool {
+pub spec fn tops(highest: Reading?, packet: Packet, window: Window) -> Bool {
   every i in 0..packet.samples.size {
     if window.from <= packet.true_time(i) <= window.to {
       highest is some(reading) and packet.samples[i] <= reading.tension

@@ -1,10 +1,11 @@
 // Answers the engineer's questions about a flight. Nothing here changes the state.
-import ./packets { Packet, Reading }
+import ./gaps
+import ./packets { Packet, Reading, Sequence }
 import ./pages { Page }
 import ./peaks { Peak, Search }
 import ./protocol { Query, tension_text, time_text }
 import ./state { Flight, FlightName, State }
-import ./timeline { Cursor, Window }
+import ./timeline { Cursor, Gap, Window }
 
 // Returns none if the server hasn't heard of the flight.
 pub fn answer(state: State, name: FlightName, query: Query) -> Text? {
@@ -16,6 +17,16 @@ pub fn answer(state: State, name: FlightName, query: Query) -> Text? {
     text.starts_with("complete") == (state.is_complete(name) and not state.is_disputed(name))
   } by {
     state.counts_show_completeness(name)
+  }
+
+  // The reply says "exact" just when it's so, and gives the highest reading either way.
+  claim if state.is_valid() and query is :peak(window) and result is some(text) {
+    text.starts_with("exact")
+        == (gaps.is_settled(state, name, window) and not state.is_disputed(name))
+      and any peak: Peak {
+        text == peak_text(peak)
+          and is_highest(peak.reading(), state, name, window, packets.max_packets)
+      }
   }
 
   flight = try state.flight(name)
@@ -39,20 +50,39 @@ fn stage(flight: Flight) -> Str {
 }
 
 fn find_peak(state: State, name: FlightName, flight: Flight, window: Window) -> Peak {
+  proved require flight == state.summary(name)
+
   // **Peaks.** Whichever packets were lost, and whatever they held, the answer is true of the
   // flight.
   claim every sent: List<Packet> {
-    if packets.is_flight(sent)
-        and state.holds_part_of(name, sent)
-        and (flight.total is none or flight.total == sent.size) {
+    if packets.is_flight(sent) and state.holds_part_of(name, sent) {
       result.is_true_of(sent, window)
     }
   }
 
   claim if flight.is_disputed { result is :unknown(_, :conflict) }
 
+  claim if not flight.is_disputed { result is not :unknown(_, :conflict) }
+
+  // It's exact whenever no missing packet could fall within the window, and only then.
+  claim if state.is_in_order(name) and not flight.is_disputed {
+    (result is :exact(_)) == gaps.is_settled(state, name, window)
+  }
+
+  // Exact or not, it's the highest reading that has arrived, and the earliest of any that tie.
+  claim if state.is_in_order(name) {
+    is_highest(result.reading(), state, name, window, packets.max_packets)
+  }
+
+  span = state.span_around(name, window)
   var search = Search(window)
-  for row in state.packets_in(name, state.span_around(name, window)) {
+  for row in state.packets_in(name, span) {
+    invariant search.window == window
+    invariant if state.is_in_order(name) {
+      gaps.is_walking(state, name, span, search.cursor, _rest.rows_left())
+    }
+
+    invariant if state.is_in_order(name) { has_searched(search, state, name) }
     invariant every sent: List<Packet> {
       if packets.is_flight(sent) and state.holds_part_of(name, sent) { search.is_right_for(sent) }
     }
@@ -61,7 +91,18 @@ fn find_peak(state: State, name: FlightName, flight: Flight, window: Window) -> 
     packet = row.value()
     prove key.0 == name and state.has_row(key, packet)
 
+    prove if state.is_in_order(name) { gaps.is_next(state, name, search.cursor, packet, window) }
+
+    spec before = search
     search.add(packet)
+    proof {
+      if state.is_in_order(name) { search_goes_on(before, search, packet, state, name) }
+    }
+  }
+
+  prove if state.is_in_order(name) { gaps.is_finished(state, name, search.cursor, window) }
+  proof {
+    if state.is_in_order(name) { search_ends(search, state, name) }
   }
 
   search.finish(flight.total, flight.is_disputed)
@@ -111,4 +152,71 @@ fn list_readings(edit page: Page, packet: Packet, window: Window) {
     if window.has(reading.time) { page.add_reading(reading) }
     if page.is_full() { return }
   }
+}
+
+// ## Terms for claims
+
+// Whether this is the highest reading in the window, of the saved packets below `limit`.
+spec fn is_highest(
+  highest: Reading?,
+  state: State,
+  name: Text,
+  window: Window,
+  limit: Int,
+) -> Bool {
+  (if highest is some(best) {
+    any number: Sequence {
+      number < limit
+        and state.packet(name, number) is some(packet)
+        and peaks.was_taken(best, packet, window)
+    }
+  })
+    and every number: Sequence {
+      if number < limit and state.packet(name, number) is some(packet) {
+        peaks.tops(highest, packet, window)
+          and if highest is some(best) { peaks.is_first(best, packet, window) }
+      }
+    }
+}
+
+spec fn has_searched(search: Search, state: State, name: Text) -> Bool {
+  opaque
+
+  is_highest(search.highest, state, name, search.window, search.cursor.next)
+    and search.has_gap == any gap: Gap {
+      gaps.is_gap(state, name, gap)
+        and gap.reaches(search.window)
+        and gap.first < search.cursor.next
+    }
+}
+
+proof fn search_goes_on(before: Search, after: Search, packet: Packet, state: State, name: Text) {
+  spec window = before.window
+
+  require state.is_in_order(name),
+    has_searched(before, state, name),
+    gaps.is_next(state, name, before.cursor, packet, window)
+  require after.window == window, after.cursor == Cursor.past(packet)
+  require after.has_gap == (before.has_gap or before.cursor.gap_before(packet, window) is not none)
+  require peaks.is_higher_of(after.highest, before.highest, packet, window)
+
+  claim has_searched(after, state, name)
+
+  gaps.finds_gap_before(state, name, before.cursor, packet, window)
+  prove is_highest(after.highest, state, name, window, after.cursor.next)
+}
+
+proof fn search_ends(search: Search, state: State, name: Text) {
+  spec window = search.window
+
+  require state.is_in_order(name),
+    has_searched(search, state, name),
+    gaps.is_finished(state, name, search.cursor, window)
+
+  claim is_highest(search.highest, state, name, window, packets.max_packets)
+  claim gaps.is_settled(state, name, window)
+    == (not search.has_gap and search.cursor.gap_at_end(state.total(name), window) is none)
+
+  gaps.finds_gap_at_end(state, name, search.cursor, window)
+  gaps.settled_means_no_gap(state, name, window)
 }
