@@ -7,28 +7,84 @@ import ./timeline { Gap }
 // With its first and last lines, a reply stays within 1,400 bytes and isn't fragmented.
 const max_body_size = 1_200
 
-pub type Page { body: Text = "", next: Time? = none }
+pub type Line = reading(Reading) | gap(Gap)
 
-pub fn Page.new() -> Page { Page {} }
+pub type Page {
+  body: Text = "",
+  pub readonly lines: ProofOnly<List<Line>> = proof_only([]),
+  pub readonly next: Time? = none,
+}
+  claim @body.is_empty() == (@lines.size == 0)
+  claim @body.bytes == @lines.flat_map(line => line.text().bytes + ['\n'])
+
+pub fn Page.new() -> Page {
+  claim result.lines == [] and result.next is none
+
+  Page {}
+}
 
 pub fn Page.is_full(self) -> Bool { @next is not none }
 
-pub fn Page.add_reading(edit self, reading: Reading) {
-  @add_line("{time_text(reading.time)} {tension_text(reading.tension)}", reading.time)
-}
+pub fn Page.add(edit self, line: Line) {
+  claim @follows(old self, line)
 
-pub fn Page.add_gap(edit self, gap: Gap) {
-  last = if gap.last is some(sequence) { "{sequence}" } else { "?" }
-  after = gap.after.map(time_text) else "start"
-  before = gap.before.map(time_text) else "end"
-  @add_line("gap packets={gap.first}..{last} after={after} before={before}", gap.earliest())
-}
-
-fn Page.add_line(edit self, line: Str, time: Time) {
   if @is_full() { return }
-  if @body.size + line.size < max_body_size { @body.add("{line}\n") } else { @next = time }
+  text = line.text()
+
+  // No line is near the limit. But if one didn't fit on an empty page, paging would never end.
+  if @body.is_empty() or @body.size + text.size < max_body_size {
+    @body.add("{text}\n")
+    @lines = proof_only(@lines + [line])
+  } else {
+    @next = line.earliest()
+  }
 }
 
 pub fn Page.text(self) -> Text {
   @body + if @next is some(time) { "next {time_text(time)}" } else { "done" }
+}
+
+fn Line.text(self) -> Text {
+  match self {
+    :reading(reading) => "{time_text(reading.time)} {tension_text(reading.tension)}"
+    :gap(gap) => {
+      last = if gap.last is some(sequence) { "{sequence}" } else { "?" }
+      after = gap.after.map(time_text) else "start"
+      before = gap.before.map(time_text) else "end"
+      "gap packets={gap.first}..{last} after={after} before={before}"
+    }
+  }
+}
+
+fn Line.earliest(self) -> Time {
+  match self {
+    :reading(reading) => reading.time
+    :gap(gap) => gap.earliest()
+  }
+}
+
+// ## Terms for claims
+
+pub spec fn Line.first_time(self) -> Int {
+  match self {
+    :reading(reading) => reading.time
+    :gap(gap) => gap.first_time()
+  }
+}
+
+pub spec fn Line.last_time(self) -> Int {
+  match self {
+    :reading(reading) => reading.time
+    :gap(gap) => gap.last_time()
+  }
+}
+
+// Whether this is `before` with the line added, or else left for the next page. An empty page
+// always has room.
+pub spec fn Page.follows(self, before: Page, line: Line) -> Bool {
+  if before.next is not none { return @next == before.next and @lines == before.lines }
+  match @next {
+    none => @lines == before.lines + [line]
+    some(time) => time == line.first_time() and @lines == before.lines and @lines.size > 0
+  }
 }

@@ -1,5 +1,6 @@
 // Answers the engineer's questions about a flight. Nothing here changes the state.
 import ./gaps
+import ./listings { Listing }
 import ./packets { Packet, Reading, Sequence }
 import ./pages { Page }
 import ./peaks { Peak, Search }
@@ -29,12 +30,25 @@ pub fn answer(state: State, name: FlightName, query: Query) -> Text? {
       }
   }
 
+  // A listing's reply is the right page of the window that was asked for.
+  claim if state.is_valid() and query is :record(window) | :gaps(window) and result is some(text) {
+    any page: Page {
+      text == page_text(state.summary(name), page)
+        and listings.is_right_until(page, packets.max_time + 1, state, name, Listing {
+          window,
+          with_readings: query is :record(_),
+        })
+    }
+  }
+
   flight = try state.flight(name)
   match query {
     :status => status(flight)
     :peak(window) => peak_text(find_peak(state, name, flight, window))
-    :record(window) => listing(state, name, flight, window, with_readings: true)
-    :gaps(window) => listing(state, name, flight, window, with_readings: false)
+    :record(window) | :gaps(window) => {
+      listing = Listing { window, with_readings: query is :record(_) }
+      page_text(flight, listings.first_page(state, name, flight.total, listing))
+    }
   }
 }
 
@@ -121,38 +135,7 @@ fn reading_text(highest: Reading?) -> Text {
   "{tension_text(reading.tension)} at={time_text(reading.time)}"
 }
 
-// Returns the first page of the window's gaps, and of its readings if they're wanted, in time
-// order.
-fn listing(
-  state: State,
-  name: FlightName,
-  flight: Flight,
-  window: Window,
-  with_readings: Bool,
-) -> Text {
-  var page = Page(), cursor = Cursor {}
-  for row in state.packets_in(name, state.span_around(name, window)) {
-    packet = row.value()
-    if cursor.gap_before(packet, window) is some(gap) { page.add_gap(gap) }
-    if with_readings { list_readings(edit page, packet, window) }
-    if page.is_full() { break }
-    cursor = Cursor.past(packet)
-  }
-
-  if not page.is_full() and cursor.gap_at_end(flight.total, window) is some(gap) {
-    page.add_gap(gap)
-  }
-
-  "{stage(flight)}\n{page.text()}"
-}
-
-fn list_readings(edit page: Page, packet: Packet, window: Window) {
-  for index in 0..packet.samples.size {
-    reading = packet.reading(index)
-    if window.has(reading.time) { page.add_reading(reading) }
-    if page.is_full() { return }
-  }
-}
+fn page_text(flight: Flight, page: Page) -> Text { "{stage(flight)}\n{page.text()}" }
 
 // ## Terms for claims
 

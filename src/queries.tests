@@ -101,11 +101,11 @@ test "the record has each reading at its own packet's spacing, and each gap in i
   expect ask(saved, "GAPS k 2 9") == "open\ngap packets=2..3 after=3 before=9\ndone"
 }
 
-// Follows a listing of the whole flight from page to page, and returns its lines.
-fn all_lines(saved: State, verb: Str) -> List<Text> {
-  var lines = List<Text>(), from: Text = "0"
+// Follows a listing from page to page, and returns its lines.
+fn all_lines(saved: State, verb: Str, start: Str = "0", to: Str = "end") -> List<Text> {
+  var lines = List<Text>(), from: Text = start
   loop {
-    page = ask(saved, "{verb} k {from} end")
+    page = ask(saved, "{verb} k {from} {to}")
     page_lines = page.lines()
     for line in page_lines[1..page_lines.size - 1] { lines.push(line) }
     from = page_lines[page_lines.size - 1].strip_prefix("next ") else return lines
@@ -131,6 +131,39 @@ test "paging neither skips nor repeats a line, wherever the pages break" {
 
   expect all_lines(saved, "RECORD") == record
   expect all_lines(saved, "GAPS") == gaps
+}
+
+// Each window is a few pages long. Its ends pass over every instant of a packet and of a gap, and
+// its last page takes every length, from one line to full.
+test "paging keeps to a window that begins and ends in the middle of the flight" {
+  // Every other packet arrives, with three readings. Each line has the instants that it covers.
+  var saved = State(), lines = List<(Int, Int, Text)>()
+  for pair in 0..100 {
+    start = pair * 5
+    _ = saved.receive("k", :packet(Packet {
+      sequence: 2 * pair,
+      start,
+      spacing: 1,
+      samples: [5, 6, 7],
+    }))
+
+    for i in 0..3 {
+      lines.push((start + i, start + i, "{seconds(start + i)} {5 + i}"))
+    }
+
+    missing = "{2 * pair + 1}..{2 * pair + 1}"
+    gap = "gap packets={missing} after={seconds(start + 2)} before={seconds(start + 5)}"
+    lines.push((start + 3, start + 4, gap))
+  }
+
+  from = each(10..15)
+  for to in 200..320 {
+    record =
+      lines.filter(((first, last, _)) => first <= to and from <= last).map(line => copy line.2)
+    expect all_lines(saved, "RECORD", seconds(from), seconds(to)) == record
+    expect all_lines(saved, "GAPS", seconds(from), seconds(to))
+      == record.filter(line => line.starts_with("gap"))
+  }
 }
 
 // ## A plain model

@@ -80,6 +80,10 @@ pub spec fn Gap.reaches(self, window: Window) -> Bool {
   @first_time() <= window.to and window.from <= @last_time()
 }
 
+pub spec fn Cursor.first_time(self) -> Int {
+  if @latest is some(time) { time + 1 } else { 0 }
+}
+
 spec fn Cursor.precedes(self, time: Int) -> Bool {
   if @latest is some(latest) { latest < time }
 }

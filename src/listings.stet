@@ -1,0 +1,155 @@
+// Lists a window's gaps, and its readings if they're wanted, in order of time.
+part proofs/listings
+
+import ./gaps
+import ./packets { Packet, PacketCount, Sequence }
+import ./pages { Line, Page }
+import ./peaks
+import ./state { FlightName, State }
+import ./timeline { Cursor, Gap, Window }
+
+pub data Listing { window: Window, with_readings: Bool }
+
+pub fn first_page(saved: State, name: FlightName, total: PacketCount?, listing: Listing) -> Page {
+  proved require total == saved.total(name)
+
+  // **Listings.** Up to where the next page begins, it has each reading and gap once, in order, and
+  // nothing else.
+  claim if saved.is_in_order(name) {
+    is_right_until(result, packets.max_time + 1, saved, name, listing)
+  }
+
+  window = listing.window
+  span = saved.span_around(name, window)
+  var page = Page(), cursor = Cursor {}
+  for row in saved.packets_in(name, span) {
+    invariant if saved.is_in_order(name) {
+      gaps.is_walking(saved, name, span, cursor, _rest.rows_left())
+    }
+
+    invariant if saved.is_in_order(name) {
+      is_right_until(page, cursor.first_time(), saved, name, listing)
+    }
+
+    key = row.key()
+    packet = row.value()
+    prove key.0 == name and saved.has_row(key, packet)
+    prove if saved.is_in_order(name) { gaps.is_next(saved, name, cursor, packet, window) }
+
+    spec before = page
+    if cursor.gap_before(packet, window) is some(gap) { page.add(:gap(gap)) }
+    proof {
+      if saved.is_in_order(name) {
+        reaches_packet(before, page, cursor, packet, saved, name, listing)
+      }
+    }
+
+    add_readings(edit page, packet, listing, proof_only(saved), proof_only(name))
+    if page.is_full() { return page }
+    cursor = Cursor.past(packet)
+  }
+
+  prove if saved.is_in_order(name) { gaps.is_finished(saved, name, cursor, window) }
+  spec before = page
+  if cursor.gap_at_end(total, window) is some(gap) { page.add(:gap(gap)) }
+  proof {
+    if saved.is_in_order(name) { reaches_end(before, page, cursor, saved, name, listing) }
+  }
+
+  page
+}
+
+fn add_readings(
+  edit page: Page,
+  packet: Packet,
+  listing: Listing,
+  saved: ProofOnly<State>,
+  name: ProofOnly<FlightName>,
+) {
+  spec was_right = saved.is_in_order(name)
+    and saved.packet(name, packet.sequence) == packet
+    and is_right_until(old page, packet.start, saved, name, listing)
+  claim if was_right {
+    is_right_until(page, packet.true_end() + 1, saved, name, listing)
+  }
+
+  proof {
+    if was_right { only_readings_within(packet, saved, name, listing) }
+  }
+
+  if not listing.with_readings { return }
+  for index in 0..packet.samples.size {
+    invariant if was_right {
+      is_right_until(
+        page,
+        if index == 0 { packet.start } else { packet.true_time(index - 1) + 1 },
+        saved,
+        name,
+        listing,
+      )
+    }
+
+    spec before = page
+    reading = packet.reading(index)
+    if listing.window.has(reading.time) { page.add(:reading(reading)) }
+    proof {
+      if was_right {
+        passes_reading(before, page, packet, index, saved, name, listing)
+      }
+    }
+
+    if page.is_full() { return }
+  }
+}
+
+// ## Terms for claims
+
+// Whether the line belongs in the listing.
+pub spec fn is_due(line: Line, saved: State, name: Text, listing: Listing) -> Bool {
+  match line {
+    :reading(reading) => listing.with_readings and any number: Sequence {
+      saved.packet(name, number) is some(packet)
+        and peaks.was_taken(reading, packet, listing.window)
+    }
+    :gap(gap) => gaps.is_gap(saved, name, gap) and gap.reaches(listing.window)
+  }
+}
+
+// Whether the page has just the lines that are due before `limit`, or before its `next` if it's
+// full. No line runs on past that, and a next page begins later than this one and within the
+// window.
+pub spec fn is_right_until(
+  page: Page,
+  limit: Int,
+  saved: State,
+  name: Text,
+  listing: Listing,
+) -> Bool {
+  until: Int = page.next else limit
+  lines = page.lines
+  (every line in lines {
+    is_due(line, saved, name, listing) and line.last_time() < until
+  })
+    and (every line: Line {
+      if is_due(line, saved, name, listing) and line.first_time() < until { lines.has(line) }
+    })
+    and (every i in 0..lines.size {
+      every j in 0..i { lines[j].last_time() < lines[i].first_time() }
+    })
+    and if page.next is some(time) { listing.window.from < time <= listing.window.to }
+}
+
+// **Paging.** Each line of a listing is either on its first page, or in the listing that's asked
+// for next, and never in both. A page that says "done" leaves nothing out.
+pub proof fn pages_join(page: Page, line: Line, saved: State, name: Text, listing: Listing) {
+  require saved.is_in_order(name), is_right_until(page, packets.max_time + 1, saved, name, listing)
+
+  spec is_here = page.lines.has(line)
+  spec is_later = page.next is some(from) and is_due(line, saved, name, Listing {
+    ..listing,
+    window: Window { from, to: listing.window.to },
+  })
+
+  claim is_due(line, saved, name, listing) == (is_here or is_later)
+  claim not (is_here and is_later)
+}
