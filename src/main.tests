@@ -1,4 +1,5 @@
 // These tests run the real main on a simulated network, disk and clock.
+import sim
 import server/scenarios {
   checkpoint, power_loss, send_sigterm, set_disk_fault, start, udp_connect_to, wait, write_bytes,
 }
@@ -46,6 +47,21 @@ test "a confirmed packet survives a power failure" {
     power_loss()
     start([])
     expect send("DATA kite 0 0 1 10") == "OK DATA kite 0 duplicate"
+  })
+}
+
+test "a confirmed end survives a power failure, and so does a dispute" {
+  with_server(() => {
+    expect send("DATA kite 0 0 1 10") == "OK DATA kite 0 stored"
+    expect send("END kite 1") == "OK END kite 1 stored"
+    power_loss()
+    start([])
+    expect send("PEAK kite") == "OK PEAK kite 0 end exact peak=10 at=0"
+
+    expect send("DATA kite 0 0 1 99") == "ERR DATA kite 0 conflict"
+    power_loss()
+    start([])
+    expect send("PEAK kite") == "OK PEAK kite 0 end unknown lower_bound=10 at=0 reason=conflict"
   })
 }
 
@@ -144,6 +160,20 @@ test "a page of the record fits in 1,400 bytes, even with the longest name and n
   })
 }
 
+test "a page of gaps fits in 1,400 bytes too" {
+  with_server(() => {
+    name = "k".repeat(64)
+    for pair in 0..20 {
+      _ = send("DATA {name} {4_000_000_000 + 2 * pair} {3_999_999_000 + pair}.000000001 1 5")
+    }
+
+    reply = send("GAPS {name} 3999999000.000000001 3999999999.999999999")
+    expect reply.lines()[1]
+      == "gap packets=4000000001..4000000001 after=3999999000.000000001 before=3999999001.000000001"
+    expect reply.ends_with("\nnext 3999999013.000000002") and reply.size < 1400
+  })
+}
+
 // With `only: []` there are no faults, and just the order of the server's tasks changes.
 test "when copies of packets arrive at once, each is stored once, and no early peak is exact" {
   with_server(() => {
@@ -190,5 +220,107 @@ test "whatever fails, a packet is saved whole or leaves a gap, and a confirmed o
 
     expect send("PEAK kite") == settled
     expect send("STATUS kite") == "OK STATUS kite complete packets=2/2 readings=3"
+  })
+}
+
+// ## The whole server against a plain model
+// The proofs take the store's word for its tables. This checks it on disk, across restarts, with
+// numbers whose keys differ in length and two flights whose names begin alike.
+
+type Slot = Int where 0 <= it < 6
+type Event = deliver(is_second: Bool, slot: Slot) | end(is_second: Bool) | lose_power
+type Events = List<Event> where it.size <= 16
+
+// Each packet has two readings a second apart, and begins at ten times its number.
+const numbers = [0, 1, 255, 256, 257, 65_536]
+const total = 65_537
+
+data ModelFlight { name: Text, arrived: Set<Int> = Set(), has_ended: Bool = false }
+
+fn expected_record(flight: ModelFlight, from: Int, to: Int) -> List<Text> {
+  var lines = List<Text>(), next = 0
+  for number in flight.arrived.keys().sorted() {
+    if number > next and from < 10 * number and (next == 0 or 10 * next - 9 < to) {
+      lines.push(gap_line(next, "{number - 1}", "{10 * number}"))
+    }
+
+    for time in [10 * number, 10 * number + 1] {
+      if from <= time <= to { lines.push("{time} {time % 7}") }
+    }
+
+    next = number + 1
+  }
+
+  if (not flight.has_ended or next < total) and (next == 0 or 10 * next - 9 < to) {
+    lines.push(gap_line(next, if flight.has_ended { "{total - 1}" } else { "?" }, "end"))
+  }
+
+  lines
+}
+
+fn gap_line(first: Int, last: Str, before: Str) -> Text {
+  after: Text = if first == 0 { "start" } else { "{10 * first - 9}" }
+  "gap packets={first}..{last} after={after} before={before}"
+}
+
+fn check_window(flight: ModelFlight, from: Int, to: Int) {
+  expected = expected_record(flight, from, to)
+  record = send("RECORD {flight.name} {from} {to}")
+  expect record.lines()[1..].join("\n") == (expected + ["done"]).join("\n")
+
+  times =
+    flight.arrived.keys().flat_map(n => [10 * n, 10 * n + 1]).filter(time => from <= time <= to)
+  highest =
+    times.min_by(time => (-(time % 7), time)).map(time => "{time % 7} at={time}") else "none"
+  has_gap = expected.any(line => line.starts_with("gap"))
+  verdict = if has_gap {
+    "unknown lower_bound={highest} reason=missing"
+  } else {
+    "exact peak={highest}"
+  }
+
+  expect send("PEAK {flight.name} {from} {to}") == "OK PEAK {flight.name} {from} {to} {verdict}"
+}
+
+test "whatever arrives and however often the power fails, the server matches a plain model" (
+  events: Events,
+) {
+  with_server(() => {
+    var flights = [ModelFlight { name: "k" }, ModelFlight { name: "k1" }]
+    for event in events {
+      match event {
+        :deliver(is_second, slot) => {
+          edit flight = flights[Int(is_second)]
+          number = numbers[slot]
+          time = 10 * number
+          receipt = if flight.arrived.add(number) { "stored" } else { "duplicate" }
+          expect send("DATA {flight.name} {number} {time} 1 {time % 7} {(time + 1) % 7}")
+            == "OK DATA {flight.name} {number} {receipt}"
+        }
+        :end(is_second) => {
+          edit flight = flights[Int(is_second)]
+          receipt = if flight.has_ended { "duplicate" } else { "stored" }
+          flight.has_ended = true
+          expect send("END {flight.name} {total}") == "OK END {flight.name} {total} {receipt}"
+        }
+        :lose_power => {
+          power_loss()
+          start([])
+        }
+      }
+    }
+
+    for flight in flights {
+      if flight.arrived.is_empty() and not flight.has_ended { continue }
+      stage = if flight.has_ended { "incomplete" } else { "open" }
+      count = flight.arrived.size
+      expect send("STATUS {flight.name}")
+        == "OK STATUS {flight.name} {stage} packets={count}/{if flight.has_ended { "{total}" } else { "?" }} readings={2 * count}"
+      for _ in 0..5 {
+        a = max(10 * numbers[Sim.below(6)] + Sim.below(4) - 1, 0)
+        b = max(10 * numbers[Sim.below(6)] + Sim.below(4) - 1, 0)
+        check_window(flight, min(a, b), max(a, b))
+      }
+    }
   })
 }

@@ -50,6 +50,20 @@ test "a number reads back as it was written" (time: Time, tension: Tension) {
   expect parse_tension(tension_text(tension)) == tension
 }
 
+// The numbers are written here without the server's help, with all of their places.
+test "any packet is parsed just as it was sent" (packet: Packet) {
+  seconds = [Int(packet.start), Int(packet.spacing)].map(
+    ns => "{ns / 1_000_000_000}.{(ns % 1_000_000_000).zero_pad(9)}"
+  )
+  samples = packet.samples.map(tension => {
+    units = tension.units.abs()
+    "{if tension < 0 { "-" } else { "" }}{units / 1_000}.{(units % 1_000).zero_pad(3)}"
+  })
+
+  expect parsed("DATA kite {packet.sequence} {seconds.join(" ")} {samples.join(" ")}").action
+    == :report(:packet(packet))
+}
+
 test "no datagram makes the parser panic" (verb: Verb, words: List<Text>, noise: List<u8>) {
   _ = parse(verb, "{verb.word} kite {words.join(" ")}\n") catch _ {}
   _ = parse(verb, concat([noise, each("", "\n")])) catch _ {}

@@ -20,13 +20,18 @@ pub fn answer(state: State, name: FlightName, query: Query) -> Text? {
     state.counts_show_completeness(name)
   }
 
-  // The reply says "exact" just when it's so, and gives the highest reading either way.
+  // The reply says "exact" just when it's so, and the peak that it gives is as `find_peak` claims.
   claim if state.is_valid() and query is :peak(window) and result is some(text) {
     text.starts_with("exact")
         == (gaps.is_settled(state, name, window) and not state.is_disputed(name))
       and any peak: Peak {
         text == peak_text(peak)
           and is_highest(peak.reading(), state, name, window, packets.max_packets)
+          and every sent: List<Packet> {
+            if packets.is_flight(sent) and state.holds_part_of(name, sent) {
+              peak.is_true_of(sent, window)
+            }
+          }
       }
   }
 

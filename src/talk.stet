@@ -3,10 +3,11 @@
 import semaphore { Semaphore }
 import tasks
 import server/rules
+import server/saved_state
 import server/store
 import ./protocol { Query, Request }
 import ./queries
-import ./state { database, FlightName, Message }
+import ./state { database, FlightName, Message, Receipt, State }
 
 const save_timeout = 10s
 
@@ -44,6 +45,13 @@ fn carry_out(request: Request) -> Outcome {
 }
 
 fn save(flight: FlightName, message: Message) -> Outcome {
+  // A message is confirmed only once the store has finished a change that didn't refuse it.
+  claim if succeeds and result is :ok(_) {
+    any saved_state.Database<State>.change<Receipt>(_, _) returned receipt {
+      receipt is not :conflict
+    }
+  }
+
   // A shutdown waits for this, since the sensor may never send the message again.
   receipt = tasks.uncanceled(save_timeout, () => {
     database.change(rules.no_caller(), (draft, _) => draft.receive(flight, message))
