@@ -83,15 +83,6 @@ pub proof fn settled_means_no_gap(saved: State, name: Text, window: Window) {
   claim is_settled(saved, name, window)
     == every gap: Gap { not (is_gap(saved, name, gap) and gap.reaches(window)) }
 
-  prove every gap: Gap {
-    if is_gap(saved, name, gap) and gap.reaches(window) { not is_settled(saved, name, window) }
-  } by {
-    spec time = max(gap.first_time(), window.from)
-    prove gap.has_packet(gap.first) and time <= gap.last_time() and time <= window.to
-    gaps_cover_the_missing(saved, name, gap.first, time)
-    prove could_be_at(saved, name, gap.first, time)
-  }
-
   if every gap: Gap { not (is_gap(saved, name, gap) and gap.reaches(window)) } {
     prove every number: PacketCount {
       every time: Time {

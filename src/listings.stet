@@ -73,20 +73,11 @@ fn add_readings(
     is_right_until(page, packet.true_end() + 1, saved, name, listing)
   }
 
-  proof {
-    if was_right { only_readings_within(packet, saved, name, listing) }
-  }
-
   if not listing.with_readings { return }
   for index in 0..packet.samples.size {
-    invariant if was_right {
-      is_right_until(
-        page,
-        if index == 0 { packet.start } else { packet.true_time(index - 1) + 1 },
-        saved,
-        name,
-        listing,
-      )
+    // The page is right as far as the reading before this one.
+    invariant if was_right and index > 0 {
+      is_right_until(page, packet.true_time(index - 1) + 1, saved, name, listing)
     }
 
     spec before = page

@@ -96,16 +96,5 @@ pub proof fn flight_has_room(sent: [Packet]) {
 
   prove every i in 0..sent.size {
     every j in 0..i { sent[j].has_room_until(sent[i]) }
-  } by {
-    room_between(sent, j, i)
   }
-}
-
-proof fn room_between(sent: [Packet], first: Int, last: Int) {
-  require is_flight(sent), 0 <= first < last < sent.size
-  decreases last
-
-  claim sent[first].has_room_until(sent[last])
-
-  if first < last - 1 { room_between(sent, first, last - 1) }
 }

@@ -65,16 +65,6 @@ fn highest_of(so_far: Reading?, packet: Packet, window: Window) -> Reading? {
 
   var highest = so_far
   for index in 0..packet.samples.size {
-    invariant highest == so_far
-      or (highest is some(best)
-        and was_taken(best, packet, window)
-        and if so_far is some(earlier) { best.tension > earlier.tension })
-    invariant if highest != so_far and highest is some(best) {
-      best.time < packet.true_time(index) and every i in 0..index {
-        if window.from <= packet.true_time(i) < best.time { packet.samples[i] < best.tension }
-      }
-    }
-
     reading = packet.reading(index)
     if not window.has(reading.time) { continue }
     if highest is some(best) and best.tension >= reading.tension { continue }

@@ -190,7 +190,6 @@ proof fn search_goes_on(before: Search, after: Search, packet: Packet, state: St
 
   claim has_searched(after, state, name)
 
-  gaps.finds_gap_before(state, name, before.cursor, packet, window)
   prove is_highest(after.highest, state, name, window, after.cursor.next)
 }
 

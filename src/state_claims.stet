@@ -124,13 +124,6 @@ pub proof fn order_makes_no_difference(
 
   prove if a.total(name) is some(total) { a.holds(name, :end(total)) }
   prove if b.total(name) is some(total) { b.holds(name, :end(total)) }
-  prove every number: Sequence {
-    if a.packet(name, number) is some(packet) { a.holds(name, :packet(packet)) }
-  }
-
-  prove every number: Sequence {
-    if b.packet(name, number) is some(packet) { b.holds(name, :packet(packet)) }
-  }
 }
 
 // Whether nothing outside the span could matter to the window.

@@ -36,8 +36,6 @@ proof fn advances(
   require if line is some(added) { after.follows(before, added) } else { identical(after, before) }
 
   claim is_right_until(after, until, saved, name, listing)
-
-  if before.lines.size > 0 { prove listing.window.from <= before.lines[0].last_time() }
 }
 
 proof fn reaches_packet(
@@ -135,6 +133,4 @@ proof fn passes_reading(
   claim is_right_until(after, packet.true_time(index) + 1, saved, name, listing)
 
   only_readings_within(packet, saved, name, listing)
-  line: Line? = if listing.window.has(reading.time) { :reading(reading) } else { none }
-  advances(before, after, line, from, packet.true_time(index) + 1, saved, name, listing)
 }
