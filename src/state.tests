@@ -38,3 +38,15 @@ test "an end or a dispute can't be undone" {
 
   expect not is_allowed(state => state.flights.remove("kite"))
 }
+
+// The whole flight would be a correct span too, so only this notices if the index stops helping.
+test "a query reads just its window's packets, and a neighbor on each side" {
+  var saved = State {}
+  for number in 0..10 {
+    _ = saved.receive("kite", :packet(Packet { ..packet(number), start: 10 * number }))
+  }
+
+  expect saved.span_around("kite", Window { from: 35, to: 55 }) == Span { first: 3, last: 6 }
+  expect saved.span_around("kite", Window { from: 40, to: 50 }) == Span { first: 4, last: 6 }
+  expect saved.span_around("kite", Window { from: 95, to: 99 }) == Span { first: 9 }
+}
