@@ -16,6 +16,6 @@
 - Nothing is interpolated. A complete window that lies between two readings has the exact peak `none`.
 - A flight never ends by timing out, and is never deleted.
 - `END` carries no time, so if a flight's last packet is missing, every window that reaches past the latest reading is unknown.
-- A packet is a conflict if it leaves no time for the missing ones before or after it, at a nanosecond each. So packet 1 can't start at time 0.
+- A packet is a conflict if it leaves no time for the missing ones before or after it, at a nanosecond each. So packet 1 can't start at time 0, and an `END` can't count more packets than fit before the clock runs out.
 - An invalid message doesn't dispute its flight. Its packet just stays missing.
 - Each page of a listing shows the flight as it was when that page was asked for.

@@ -47,7 +47,7 @@ record kite
 
 ## The protocol
 
-A request is one datagram, holding one line of words that ends with a newline. It gets one datagram in reply, of at most 1,400 bytes, which begins with `OK` or `ERR` and says which request it answers. Any request can safely be sent again. A datagram that doesn't begin with one of the words below gets no reply.
+A request is one datagram, holding one line of words that ends with a newline. A datagram that doesn't end with a newline, or has a second one, is `invalid newline`. A request gets one datagram in reply, of at most 1,400 bytes, which begins with `OK` or `ERR` and says which request it answers. Any request can safely be sent again. A datagram that doesn't begin with one of the words below gets no reply.
 
 - A **flight** is named by 1 to 64 letters, digits, `-`, `_` and `.`. Give each flight a new name.
 - **Times** are seconds on the sensor's clock, from 0 to 4,000,000,000, with up to nine decimal places.
@@ -91,26 +91,45 @@ The **stage** is `open` until `END` arrives, and then `incomplete` or `complete`
 
 ## What's proved
 
-These take the store's word for its tables.
+**Peaks**
+- **An exact peak is the true one.** Take any flight, at any rates, of which the server holds any of the packets, and either the right count or none. A peak that it calls exact is a real reading at its true time, and no reading in the window is higher, even in the packets that never arrived.
+- **The reply says `exact` if no missing packet could fall within the window,** and the flight isn't disputed, and at no other time. So a complete flight is exact in every window, and a late packet settles a window once the packets around it are unbroken.
+- Exact or not, the reading given is the highest that has arrived in the window, and the earliest of any that tie. It's `none` only if there are none.
 
-- **An exact peak is the true one.** Take any flight, at any rates, of which the server holds any of the packets, and either the right count or none. A peak that it finds to be exact is a real reading at its true time, and no reading in the window is higher, even in the packets that never arrived. A lower bound is a real reading in the window.
-- A reading's time is its packet's start, plus that packet's spacing for each reading before it.
-- Between two packets, there's a gap exactly if a number was skipped and the window reaches between their readings. The rates play no part.
-- A packet that's accepted is in the table just as it was parsed. Sending it again is a duplicate, which adds no readings.
-- No change alters or removes a saved packet, or a flight's end.
-- A conflict puts its flight in dispute for good, and a disputed flight has no exact peak.
+**The record and the gaps**
+- A page has each reading and each gap that belongs in it, once and in order of time, and nothing else. A reading's time is its packet's start, plus that packet's spacing for each reading before it.
+- A gap is a whole run of missing packets, and covers just the times at which they could be. The rates play no part.
+- For any window, each line is on this page or in the listing that's asked for next, and never in both. That listing always begins later. This supposes that no message arrives in between.
+
+**Receiving**
+- **A working sensor is never refused.** Whichever of a real flight's messages arrive, in any order, none is a conflict, and what's saved stays part of that flight. That's what the first proof about peaks needs.
+- A message is a conflict exactly if it contradicts itself or a saved one, and a duplicate exactly if it's saved already. Otherwise it's saved just as it was parsed, and no other packet or end is touched.
+- **Order and repeats make no difference.** A flight is disputed exactly if the messages that it has taken in contradict each other. If they don't, it holds all of them and nothing else.
+- A message is confirmed only after the store has finished a change that didn't refuse it.
+- Wherever a valid request is cut short, the parser refuses what's left.
+
+**Saved flights,** for every change, including any that's added later
+- No change alters or removes a packet or an end, or lifts a dispute. These three are also checked on every write.
+- A flight's packets agree with each other and with its end, and its counts of packets and readings are those of its saved packets. So `STATUS` says `complete` exactly if the flight has its end and every packet, and isn't disputed.
+
+### Where the proofs stop
+- They take the store's word for its tables, and for what "finished" means. They don't rely on the index of start times, which only makes a query faster.
+- They cover the calls that return, so they don't rule out a panic, which would leave that one request unanswered.
+- Most rest on the last point above, which is proved of a new data folder and of each change, but isn't checked at run time. An earlier version could break it in one way: by accepting an `END` and a packet that left the missing ones no time before the clock runs out at 4,000,000,000 s.
+- They begin with a parsed request, and end with the readings, gaps and counts that go into a reply. Of the reply's words, they cover only a peak's `exact` and a status's `complete`.
 
 ## What's only tested
 
-- That the peak does come out exact whenever the window is complete, and that a lower bound is the highest reading seen. Random flights are compared with a plain model, as are the record and the gaps.
-- Which messages are accepted and which are conflicts, and the counts in `STATUS`.
-- Parsing, looking up the flight that a query names, the wording of replies, and paging.
-- That confirmed packets survive crashes, power failures and disk faults, and that packets can arrive at the same time.
+- Parsing a request's words and numbers, handing it to the right code, and the wording of replies, including a page's `next` or `done` and the limit of 1,400 bytes.
+- That confirmed messages survive crashes, power failures and disk faults, that a dispute survives a power failure, and that packets can arrive at the same time.
+- That the store behaves as the proofs assume. Random flights are compared with plain models, both in memory and through the whole server, on a simulated disk that loses power.
+- That a query reads only its window's packets and their neighbors.
 - An hour's flight at 1,000 readings a second goes through the built server in test/run.stet. By hand, a day's flight at that rate took 14 s to load and under 40 MB of memory, and its peak took 0.8 s.
 
 ## How it's built
 
 - **packets.stet** places readings in time, **timeline.stet** finds gaps, and **peaks.stet** finds and judges a peak.
 - **state.stet** has the saved tables, and decides whether to accept a message.
-- **queries.stet** and **pages.stet** answer the engineer, and **protocol.stet** parses requests.
+- **queries.stet**, **listings.stet** and **pages.stet** answer the engineer, and **protocol.stet** parses requests.
 - **talk.stet** takes one datagram to its reply, and **main.stet** owns the socket.
+- **state_claims.stet**, **gaps.stet** and **src/proofs/** hold terms and lemmas for the claims, and never run.
