@@ -74,11 +74,11 @@ test "a packet that can't be saved isn't confirmed" {
   })
 }
 
-test "a shutdown saves the packets that the server has read" {
+test "a shutdown saves and confirms the packets that the server has read" {
   with_server(() => {
     set_disk_fault(:slow(1s))
     since = checkpoint()
-    _ = tasks.all(
+    (first, second, _) = tasks.all(
       () => send("DATA kite 0 0 1 10", "first"),
       () => {
         wait(100ms)
@@ -90,6 +90,7 @@ test "a shutdown saves the packets that the server has read" {
       },
     )
     expect since.exit_codes() == [0]
+    expect [first, second] == ["OK DATA kite 0 stored", "OK DATA kite 1 stored"]
 
     set_disk_fault(:ok)
     start([])

@@ -107,6 +107,22 @@ fn check_flood_of_queries(sensor: net.Socket, engineer: net.Socket) {
   if answered < 32 or refused == 0 { panic("{answered} were answered and {refused} refused") }
 }
 
+// Work takes no time in a simulation, so only here can a shutdown catch a query partway.
+fn check_shutdown(server: exec.Child, sensor: net.Socket, engineer: net.Socket) {
+  for _ in 0..30 { send(engineer, "PEAK kite") }
+
+  // The server reads datagrams in order, so by this reply it has read the queries too.
+  expect_reply(sensor, "END next 1", "OK END next 1 stored")
+  if exec.stop(server, :term, 10s) is not :exited(0) { panic("the server didn't stop cleanly") }
+
+  for _ in 0..30 {
+    match receive(engineer) {
+      "OK PEAK kite 0 end exact peak=9000.125 at=1800" | "ERR PEAK kite 0 end down" => {}
+      else => panic("a query got the wrong reply at a shutdown")
+    }
+  }
+}
+
 fn main() {
   port = settings.port("PORT") else panic("PORT isn't set")
   socket = connect(port)
@@ -119,5 +135,5 @@ fn main() {
   check_late_packet(socket)
   check_last_minute(socket)
   check_flood_of_queries(socket, connect(port))
-  if exec.stop(server, :term, 10s) is not :exited(0) { panic("the server didn't stop cleanly") }
+  check_shutdown(server, socket, connect(port))
 }
