@@ -99,6 +99,32 @@ test "a shutdown saves and confirms the packets that the server has read" {
   })
 }
 
+// A save can outlast the 5 s that a canceled task's cleanups get.
+test "whenever a shutdown comes, a request that's under way gets its usual reply" {
+  (request, expected) = each(
+    ("DATA kite 1 1 1 10", "OK DATA kite 1 stored"),
+    ("DATA kite 0 0 1 10", "OK DATA kite 0 duplicate"),
+    ("DATA kite 0 0 1 99", "ERR DATA kite 0 conflict"),
+    ("END kite 1", "OK END kite 1 stored"),
+  )
+  sync_time = each(1s, 8s)
+  delay = each(10ms, 900ms, 7s)
+
+  with_server(() => {
+    _ = send("DATA kite 0 0 1 10")
+    set_disk_fault(:slow(sync_time))
+    (reply, _) = tasks.all(
+      () => send(request),
+      () => {
+        wait(delay)
+        send_sigterm()
+      },
+    )
+
+    expect reply == expected
+  })
+}
+
 test "a duplicate isn't counted, and a packet that runs backward puts the flight in dispute" {
   with_server(() => {
     expect send("STATUS kite") == "ERR STATUS kite no_such_flight"
