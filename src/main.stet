@@ -16,6 +16,8 @@ import ./talk { Queries }
 // This is more than UDP can carry, so a request that's too long gets an error and not silence.
 const max_datagram_size = 65_535
 
+const reply_timeout = 10s
+
 data Options is cli.Cli {
   listen: net.Address,  // where the sensor and the engineer send their datagrams
   data: cli.File?,      // the folder that holds the flights (data by default)
@@ -35,8 +37,8 @@ fn next_datagram(socket: net.Socket) -> tasks.Next<Datagram> {
 fn answer(socket: net.Socket, datagram: Datagram) {
   reply = talk.reply_to(datagram.bytes) else return
 
-  // If the reply is lost, the client can safely send any request again.
-  _ = Udp.reply(socket, datagram.sender, reply)
+  // A shutdown waits for this. If the reply is lost, the client can safely send any request again.
+  _ = tasks.uncanceled(reply_timeout, () => Udp.reply(socket, datagram.sender, reply))
 }
 
 // Gives each datagram a task of its own, so that one sync of the disk saves many packets. Returns
