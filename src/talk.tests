@@ -1,0 +1,26 @@
+// These tests call `reply_to` on a store of their own, for failures that a scenario can't cause.
+import system { FakeDisk }
+import server/saved_state_disk
+
+with Fs, Disk, FileInfo, FileControl = FakeDisk.new(), Queries = Semaphore(max_queries_at_once)
+
+fn send(request: Str) -> Text { (reply_to("{request}\n") else panic("no reply")).trim_end() }
+
+// Returns a store with two flights of one packet each. That of "damaged" can no longer be read.
+fn damaged_store() -> saved_state_disk.OpenStore<State> {
+  var opened = saved_state_disk.open_in(database, "data")
+  with saved_state.Store = edit opened {
+    for name in ["damaged", "sound"] {
+      expect send("DATA {name} 0 0 1 5") == "OK DATA {name} 0 stored"
+    }
+  }
+
+  opened.fail_reads("damaged")
+  opened
+}
+
+test "a packet gets an error if the disk can't read its flight" {
+  with saved_state.Store = damaged_store() {
+    expect send("DATA damaged 1 1 1 5") == "ERR DATA damaged 1 down"
+  }
+}
