@@ -24,3 +24,30 @@ test "a packet gets an error if the disk can't read its flight" {
     expect send("DATA damaged 1 1 1 5") == "ERR DATA damaged 1 down"
   }
 }
+
+table sample_arguments(verb: protocol.Verb) -> Str {
+  :data                     => "1 1 1 5"
+  :end                      => "2"
+  :status                   => ""
+  :peak or :record or :gaps => "0 9"
+}
+
+// There are more tries than permits for queries, in case a failure keeps one.
+test "whatever the request, a failed read is reported, and changes and blocks nothing" {
+  verb = each(protocol.Verb.all)
+  with saved_state.Store = damaged_store() {
+    status = "OK STATUS damaged open packets=1/? readings=1"
+    for _ in 0..=max_queries_at_once {
+      reply = send("{verb.word} damaged {sample_arguments(verb)}")
+      expect reply == match verb {
+        :data => "ERR DATA damaged 1 down"
+        :end => "ERR END damaged 2 down"
+        :status => status  // It reads no packets.
+        :peak | :record | :gaps => "ERR {verb.word} damaged 0 9 down"
+      }
+    }
+
+    expect send("STATUS damaged") == status
+    expect send("{verb.word} sound {sample_arguments(verb)}").starts_with("OK {verb.word} sound")
+  }
+}
