@@ -25,9 +25,10 @@ pub fn reply_to(datagram: [u8]) -> Text? {
     return "ERR {verb.word} invalid {part.name}\n"
   }
 
-  outcome = carry_out(request) catch e {
+  // If a change can't read a row, the store stops its task. That mustn't be the one that replies.
+  outcome = tasks.isolated(() => carry_out(request)) catch e {
     // A shutdown cancels the queries that are still running.
-    if not tasks.is_canceled() { Log.line("the store failed: {e}") }
+    if not tasks.is_canceled() { Log.line("a request failed: {e}") }
     Outcome.refused("down")
   }
 

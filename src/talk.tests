@@ -1,4 +1,5 @@
 // These tests call `reply_to` on a store of their own, for failures that a scenario can't cause.
+import sim
 import system { FakeDisk }
 import server/saved_state_disk
 
@@ -15,6 +16,7 @@ fn damaged_store() -> saved_state_disk.OpenStore<State> {
     }
   }
 
+  sim.allow_panics(1)  // Without this, a test fails whenever the store stops a task.
   opened.fail_reads("damaged")
   opened
 }
