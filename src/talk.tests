@@ -53,3 +53,14 @@ test "whatever the request, a failed read is reported, and changes and blocks no
     expect send("{verb.word} sound {sample_arguments(verb)}").starts_with("OK {verb.word} sound")
   }
 }
+
+// Returns the reply to a request that was read just before a shutdown.
+fn send_while_stopping(request: Str) -> Text {
+  tasks.cancel_when(() => send(request), () => {})
+}
+
+test "a query that begins during a shutdown is told that the server is down, and not busy" {
+  with saved_state.Store = damaged_store() {
+    expect send_while_stopping("PEAK sound") == "ERR PEAK sound 0 end down"
+  }
+}
