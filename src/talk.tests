@@ -64,3 +64,31 @@ test "a query that begins during a shutdown is told that the server is down, and
     expect send_while_stopping("PEAK sound") == "ERR PEAK sound 0 end down"
   }
 }
+
+test "neither a crowd nor a shutdown refuses the sensor, and a query is told which it was" {
+  verb = each(protocol.Verb.all)
+  is_crowded = each(false, true)
+  is_stopping = each(false, true)
+
+  // The test holds one permit itself.
+  with saved_state.Store = damaged_store(), Queries = Semaphore(if is_crowded { 1 } else { 2 }) {
+    request = "{verb.word} sound {sample_arguments(verb)}"
+    reply = tasks.all(
+      () => semaphore.with_permit(Queries, forever, () => tasks.sleep(2s)),
+      () => {
+        _ = tasks.sleep(1s)
+        if is_stopping { send_while_stopping(request) } else { send(request) }
+      },
+    ).1
+
+    if verb is :data | :end {
+      expect reply.ends_with(" stored")
+    } else if is_stopping {
+      expect reply.ends_with(" down")
+    } else if is_crowded {
+      expect reply.ends_with(" busy")
+    } else {
+      expect reply.starts_with("OK ")
+    }
+  }
+}
