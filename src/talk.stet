@@ -67,7 +67,7 @@ fn save(flight: FlightName, message: Message) -> Outcome {
 fn ask(flight: FlightName, query: Query) -> Outcome {
   answer = semaphore.with_permit(Queries, 0s, () => {
     store.read_state(database.state(), saved => queries.answer(saved, flight, query))
-  }) catch tasks.CancelReason(_) {
+  }) catch tasks.CancelReason(:timed_out) {
     return :refused("busy")
   }
 

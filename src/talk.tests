@@ -7,8 +7,8 @@ with Fs, Disk, FileInfo, FileControl = FakeDisk.new(), Queries = Semaphore(max_q
 
 fn send(request: Str) -> Text { (reply_to("{request}\n") else panic("no reply")).trim_end() }
 
-// Returns a store with two flights of one packet each. That of "damaged" can no longer be read.
-fn damaged_store() -> saved_state_disk.OpenStore<State> {
+// Returns a store with two flights of one packet each.
+fn sound_store() -> saved_state_disk.OpenStore<State> {
   var opened = saved_state_disk.open_in(database, "data")
   with saved_state.Store = edit opened {
     for name in ["damaged", "sound"] {
@@ -16,6 +16,12 @@ fn damaged_store() -> saved_state_disk.OpenStore<State> {
     }
   }
 
+  opened
+}
+
+// The same, but the packets of the flight "damaged" can no longer be read.
+fn damaged_store() -> saved_state_disk.OpenStore<State> {
+  var opened = sound_store()
   sim.allow_panics(1)  // Without this, a test fails whenever the store stops a task.
   opened.fail_reads("damaged")
   opened
@@ -60,7 +66,7 @@ fn send_while_stopping(request: Str) -> Text {
 }
 
 test "a query that begins during a shutdown is told that the server is down, and not busy" {
-  with saved_state.Store = damaged_store() {
+  with saved_state.Store = sound_store() {
     expect send_while_stopping("PEAK sound") == "ERR PEAK sound 0 end down"
   }
 }
@@ -71,7 +77,7 @@ test "neither a crowd nor a shutdown refuses the sensor, and a query is told whi
   is_stopping = each(false, true)
 
   // The test holds one permit itself.
-  with saved_state.Store = damaged_store(), Queries = Semaphore(if is_crowded { 1 } else { 2 }) {
+  with saved_state.Store = sound_store(), Queries = Semaphore(if is_crowded { 1 } else { 2 }) {
     request = "{verb.word} sound {sample_arguments(verb)}"
     reply = tasks.all(
       () => semaphore.with_permit(Queries, forever, () => tasks.sleep(2s)),
