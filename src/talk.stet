@@ -20,6 +20,14 @@ type Outcome = ok(Text) | refused(Text)
 // Returns none for anything but a request. Two servers that replied to each other's errors would
 // never stop.
 pub fn reply_to(datagram: [u8]) -> Text? {
+  // Nothing on the way from a datagram to its reply confirms a message that `save` didn't.
+  claim if result is some(text) and text.starts_with("OK") {
+    any protocol.parse(_, bytes) returned request {
+      bytes == datagram
+        and if request.action is :report(message) { was_saved(request.flight, message) }
+    }
+  }
+
   verb = try protocol.verb_of(datagram)
   request = protocol.parse(verb, datagram) catch part {
     return "ERR {verb.word} invalid {part.name}\n"
@@ -39,6 +47,10 @@ pub fn reply_to(datagram: [u8]) -> Text? {
 }
 
 fn carry_out(request: Request) -> Outcome {
+  claim if succeeds and result is :ok(_) and request.action is :report(message) {
+    was_saved(request.flight, message)
+  }
+
   match request.action {
     :report(message) => save(request.flight, message)
     :ask(query) => ask(request.flight, query)
@@ -47,11 +59,7 @@ fn carry_out(request: Request) -> Outcome {
 
 fn save(flight: FlightName, message: Message) -> Outcome {
   // A message is confirmed only once the store has finished a change that didn't refuse it.
-  claim if succeeds and result is :ok(_) {
-    any saved_state.Database<State>.change<Receipt>(_, _) returned receipt {
-      receipt is not :conflict
-    }
-  }
+  claim if succeeds and result is :ok(_) { was_saved(flight, message) }
 
   // A shutdown waits for this, since the sensor may never send the message again.
   receipt = tasks.uncanceled(save_timeout, () => {
@@ -72,4 +80,16 @@ fn ask(flight: FlightName, query: Query) -> Outcome {
   }
 
   :ok(answer else return :refused("no_such_flight"))
+}
+
+// ## Terms for claims
+
+// Whether this flight accepted this message, and the store finished a change with that receipt.
+spec fn was_saved(flight: FlightName, message: Message) -> Bool {
+  any saved_state.Database<State>.change<Receipt>(_, _) returned receipt {
+    receipt is not :conflict
+      and any State.receive(_, name, received) returned given {
+        name == flight and received == message and given == receipt
+      }
+  }
 }
