@@ -1,6 +1,8 @@
 // tether --listen HOST:PORT [--data DIR]
 //
 // A UDP server that logs a kite line's tension during test flights. README.md has the protocol.
+must only panic explicitly
+
 import cli
 import net
 import semaphore { Semaphore }

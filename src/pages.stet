@@ -26,6 +26,8 @@ pub fn Page.new() -> Page {
 pub fn Page.is_full(self) -> Bool { @next is not none }
 
 pub fn Page.add(edit self, line: Line) {
+  proved require line.first_time() <= packets.max_time
+
   claim @follows(old self, line)
 
   if @is_full() { return }
@@ -57,6 +59,8 @@ fn Line.text(self) -> Text {
 }
 
 fn Line.earliest(self) -> Time {
+  proved require @first_time() <= packets.max_time
+
   match self {
     :reading(reading) => reading.time
     :gap(gap) => gap.earliest()

@@ -216,7 +216,8 @@ fn State.add_packet(edit self, name: FlightName, edit flight: Flight, packet: Pa
 
   @packets.insert(key, packet)
   flight.packets += 1
-  flight.readings += packet.samples.size
+  flight.readings = Size.of(flight.readings + packet.samples.size)
+    else panic("a flight has at most 2^32 packets, of 1,000 readings each")
   :stored
 }
 

@@ -20,6 +20,8 @@ pub data Gap {
 // The first time at which a missing reading could be. A gap after the clock's last instant has no
 // such time, but it touches no window either.
 pub fn Gap.earliest(self) -> Time {
+  proved require @first_time() <= packets.max_time
+
   if @after is some(time) { time + 1 } else { 0 }
 }
 
