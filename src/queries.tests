@@ -166,6 +166,36 @@ test "paging keeps to a window that begins and ends in the middle of the flight"
   }
 }
 
+// Packet n has a reading at each of the ten seconds from 10n on.
+fn deliver(edit saved: State, number: Int) {
+  :report(message) = parsed("DATA k {number} {10 * number} 1{" 123456.789".repeat(10)}").action
+    else panic("that's from the sensor")
+  _ = saved.receive("k", message)
+}
+
+// Returns the seconds that a line accounts for, in a flight of those packets.
+fn seconds_covered(line: Str) -> List<Int> {
+  gap = line.strip_prefix("gap packets=") else return [whole_number(line.cut(' ').0)]
+  numbers = gap.cut(' ').0.split_text("..").map(word => whole_number(word))
+  List.filled_by(10 * (numbers[1] - numbers[0] + 1), i => 10 * numbers[0] + i)
+}
+
+fn whole_number(word: Str) -> Int { word.to_int() else panic("that's not a whole number") }
+
+test "if packets arrive between pages, each reading is listed once, or else its gap is" {
+  var saved = received(["END k 60"]), covered = List<Int>(), from: Text = "0"
+  for _ in 0..30 { deliver(edit saved, Sim.below(60)) }
+  loop {
+    page = ask(saved, "RECORD k {from} end")
+    lines = page.lines()
+    for line in lines[1..lines.size - 1] { covered.append(seconds_covered(line)) }
+    from = lines[lines.size - 1].strip_prefix("next ") else break
+    for _ in 0..20 { deliver(edit saved, Sim.below(60)) }
+  }
+
+  expect covered == List.filled_by(600, second => second)
+}
+
 // ## A plain model
 // It's written from SPEC.md, and calls nothing of the server's. Its times are a few nanoseconds, so
 // that windows often begin or end right at the edge of a packet or a gap.
