@@ -12,9 +12,9 @@ import ./timeline { Cursor, Gap, Window }
 pub fn answer(state: State, name: FlightName, query: Query) -> Text? {
   claim (result is none) == not state.has_flight(name)
 
-  // **Status.** A flight is called complete exactly if it has its end and all of its packets, and
-  // isn't disputed.
-  claim if state.is_valid() and query is :status and result is some(text) {
+  // **Stages.** A status or a listing calls a flight complete exactly if it has its end and all of
+  // its packets, and isn't disputed.
+  claim if state.is_valid() and query is not :peak(_) and result is some(text) {
     text.starts_with("complete") == (state.is_complete(name) and not state.is_disputed(name))
   } by {
     state.counts_show_completeness(name)

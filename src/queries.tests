@@ -101,6 +101,13 @@ test "the record has each reading at its own packet's spacing, and each gap in i
   expect ask(saved, "GAPS k 2 9") == "open\ngap packets=2..3 after=3 before=9\ndone"
 }
 
+test "a listing begins with its flight's stage" {
+  messages = ["DATA k 0 0 1 5", "END k 2", "DATA k 1 1 1 5", "DATA k 1 1 1 900"]
+  last = each(0..4)
+  reply = ask(received(messages[..last + 1]), each("RECORD k", "GAPS k 0 0"))
+  expect reply.lines()[0] == ["open", "incomplete", "complete", "disputed"][last]
+}
+
 // Follows a listing from page to page, and returns its lines.
 fn all_lines(saved: State, verb: Str, start: Str = "0", to: Str = "end") -> List<Text> {
   var lines = List<Text>(), from: Text = start
