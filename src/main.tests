@@ -28,6 +28,9 @@ test "a packet is stored once, and a different one can't take its number" {
 test "a bad request gets an error, and anything else gets no reply" {
   with_server(() => {
     expect send("DATA kite 0 0 0 10") == "ERR DATA invalid spacing"
+
+    // 65,506 bytes
+    expect send("DATA kite 0 0 1{" 5".repeat(32_745)}") == "ERR DATA invalid samples"
     expect send("ERR DATA invalid spacing") == ""
     expect send("OK DATA kite 0 stored") == ""
     expect send(" ") == ""

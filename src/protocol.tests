@@ -32,6 +32,18 @@ test "a datagram with a second line is refused" {
   expect parsed("PEAK b\n1 2") fails :newline
 }
 
+test "a flight's name may have letters, digits and three marks, and nothing else" {
+  byte = u8(each(33..127))
+  name = "k{Char(byte)}"
+  if byte.is_letter() or byte.is_digit() or byte is '-' | '_' | '.' {
+    expect parsed("STATUS {name}").flight == name
+  } else {
+    expect parsed("STATUS {name}") fails :flight
+  }
+}
+
+expect parsed("STATUS kite 0 end") fails :arguments
+
 test "an end has one count" {
   expect parsed("END kite 4294967296").action == :report(:end(1 << 32))
   expect parsed("END kite {each("-1", "x", "4294967297")}") fails :count
