@@ -35,7 +35,11 @@ record() {
   local from=0 page
   while page=$(ask RECORD "$1" "$from" end) && [[ $page == OK* ]]; do
     sed '1d;$d' <<< "$page"
-    [[ $page == *done ]] && return
+    if [[ $page == *done ]]; then
+      [[ ${page%%$'\n'*} != *" disputed" ]] && return
+      echo "the flight is disputed, so its record may be wrong" >&2
+      return 1
+    fi
     from=${page##* }
   done
   echo "the record stops short: ${page:-no reply}" >&2
