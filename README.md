@@ -7,7 +7,7 @@ A UDP server that logs a kite line's tension during test flights. It rebuilds ea
     stet build
     tmp/main --listen 127.0.0.1:9000 --data data
 
-Flights are saved in the `--data` folder, and SIGTERM stops the server. To hear a real sensor, listen on the test site's network. Keep it off the internet: there's no sign-in, and a forged sender address would aim its replies at someone else.
+Flights are saved in the `--data` folder, and SIGTERM stops the server once it has answered the requests that it has read. To hear a real sensor, listen on the test site's network. Keep it off the internet: there's no sign-in, and a forged sender address would aim its replies at someone else.
 
 Try it from bash. Here packet 1, which has the launch's peak, arrives late:
 
@@ -109,23 +109,28 @@ The **stage** is `open` until `END` arrives, and then `incomplete` or `complete`
 - **A working sensor is never refused.** Whichever of a real flight's messages arrive, in any order, none is a conflict, and what's saved stays part of that flight. That's what the first proof about peaks needs.
 - A message is a conflict exactly if it contradicts itself or a saved one, and a duplicate exactly if it's saved already. Otherwise it's saved just as it was parsed, and no other packet or end is touched.
 - **Order and repeats make no difference.** A flight is disputed exactly if the messages that it has taken in contradict each other. If they don't, it holds all of them and nothing else.
-- A message is confirmed only after the store has finished a change that didn't refuse it.
+- The sensor's message gets `OK` only after its flight has accepted that very message, and the store has finished a change that returned the same receipt.
 - Wherever a valid request is cut short, the parser refuses what's left.
 
 **Saved flights,** for every change, including any that's added later
 - No change alters or removes a packet or an end, or lifts a dispute. These three are also checked on every write.
-- A flight's packets agree with each other and with its end, and its counts of packets and readings are those of its saved packets. So `STATUS` says `complete` exactly if the flight has its end and every packet, and isn't disputed.
+- A flight's packets agree with each other and with its end, and its counts of packets and readings are those of its saved packets. So a status or a listing says `complete` exactly if the flight has its end and every packet, and isn't disputed.
+
+**Panics**
+- No index, sum or range check in the server's own code can fail, apart from a flight's two counts outgrowing 2⁵⁶. A flight can't have that many readings.
 
 ### Where the proofs stop
 - They take the store's word for its tables, and for what "finished" means. They don't rely on the index of start times, which only makes a query faster.
-- They cover the calls that return, so they don't rule out a panic, which would leave that one request unanswered.
-- Most rest on the last point above, which is proved of a new data folder and of each change, but isn't checked at run time. An earlier version could break it in one way: by accepting an `END` and a packet that left the missing ones no time before the clock runs out at 4,000,000,000 s.
-- They begin with a parsed request, and end with the readings, gaps and counts that go into a reply. Of the reply's words, they cover only a peak's `exact` and a status's `complete`.
+- They cover the calls that return, and don't rule out a panic in a library.
+- Most rest on the last point above, which is proved of a new data folder and of each change, but isn't checked at run time. An earlier version could break it in one way: by accepting an `END` and a packet that left the missing ones no time before the clock runs out at 4,000,000,000 s. If such a packet has a reading at that very instant, the gap after it isn't listed, and doesn't make a peak unknown.
+- They begin with a parsed request, and end with the readings, gaps and counts that go into a reply. Of the reply's words, they cover only a confirmation's `OK`, a peak's `exact` and a stage's `complete`.
 
 ## What's only tested
 
-- Parsing a request's words and numbers, handing it to the right code, and the wording of replies, including a page's `next` or `done` and the limit of 1,400 bytes.
+- Parsing a request's words and numbers, handing a query to the right code, and the wording of replies, including a page's `next` or `done` and the limit of 1,400 bytes.
 - That confirmed messages survive crashes, power failures and disk faults, that a dispute survives a power failure, and that packets can arrive at the same time.
+- That a request still gets its reply if the disk can't be read or the server is stopping, and which of `busy` and `down` that is.
+- That if packets arrive between a listing's pages, each reading is still listed once, or else its gap is.
 - That the store behaves as the proofs assume. Random flights are compared with plain models, both in memory and through the whole server, on a simulated disk that loses power.
 - That a query reads only its window's packets and their neighbors.
 - An hour's flight at 1,000 readings a second goes through the built server in test/run.stet. By hand, a day's flight at that rate took 14 s to load and under 40 MB of memory, and its peak took 0.8 s.
