@@ -5,42 +5,11 @@
 import exec
 import net
 import settings
-import tasks
+import ./client { connect, expect_reply, receive, send, start_server }
 
 // An hour at 1,000 readings a second, in packets of the largest size.
 const packet_count = 3_600
 const late_packet = 1_800
-
-fn start_server(port: net.Port) -> exec.Child {
-  program = Env.get("PROGRAM") else panic("PROGRAM isn't set")
-  command = exec.any_program(program, ["--listen", "127.0.0.1:{port}"])
-  :started(server) = exec.start(command, exec.Start { output: :pipe, error: :inherit })
-    else panic("the server didn't start")
-  if Exec.stream(server, :output)?.next() is none { panic("the server didn't start") }
-  server
-}
-
-fn connect(port: net.Port) -> net.Socket {
-  :ok(socket) = Udp.connect("127.0.0.1", port) else panic("no socket")
-  socket
-}
-
-fn send(socket: net.Socket, request: Str) {
-  if Udp.write(socket, "{request}\n") is not :sent { panic("couldn't send") }
-}
-
-fn receive(socket: net.Socket) -> Text {
-  var bytes = List<u8>()
-  :ok(_, _) =
-    tasks.limit_waits(60s, () => Udp.receive(socket, edit bytes, 1_400)) else panic("no reply")
-  bytes.utf8_lossy().trim_end()
-}
-
-fn expect_reply(socket: net.Socket, request: Str, expected: Str) {
-  send(socket, request)
-  reply = receive(socket)
-  if reply != expected { panic("expected {expected}, but got {reply}") }
-}
 
 // Each packet's tension is its number, but the late one has the flight's peak.
 fn send_packet(socket: net.Socket, number: Int, receipt: Str) {

@@ -1,0 +1,38 @@
+// Runs the built server on data that earlier versions saved. Each folder in old_data/ is named for
+// the commit whose build wrote it. Its files called `room` only reserved space, and are left out.
+import exec
+import io
+import net
+import settings
+import system
+import ./client { connect, expect_reply, start_server }
+
+const old_files = embed "old_data/"
+
+fn with_data_from(commit: Str, check: fn(net.Socket)) {
+  io.make_folders("./{commit}/store")
+  for (name, bytes) in old_files {
+    if name.starts_with(commit) { io.save(system.any_path(name), bytes) }
+  }
+
+  port = settings.port("PORT") else panic("PORT isn't set")
+  server = start_server(port, commit)
+  check(connect(port))
+  if exec.stop(server, :term, 10s) is not :exited(0) { panic("the server didn't stop cleanly") }
+}
+
+// It was sent `DATA k 0 4000000000 1 5`, `END k 2`, `DATA whole 0 4000000000 1 7`, `END whole 1`.
+fn check_first_version(socket: net.Socket) {
+  expect_reply(socket, "STATUS k", "OK STATUS k incomplete packets=1/2 readings=1")
+  expect_reply(socket, "PEAK whole", "OK PEAK whole 0 end exact peak=7 at=4000000000")
+}
+
+// It was sent `DATA a 0 0 1 100 120`, `DATA a 1 2 1 900 300`, `END a 2`, `DATA a 0 0 1 3 4`.
+fn check_old_dispute(socket: net.Socket) {
+  expect_reply(socket, "PEAK a", "OK PEAK a 0 end unknown lower_bound=900 at=2 reason=conflict")
+}
+
+fn main() {
+  with_data_from("6d2a5a6", check_first_version)
+  with_data_from("2038daf", check_old_dispute)
+}

@@ -1,0 +1,2 @@
+
+3033915527 3350 15 2 2780

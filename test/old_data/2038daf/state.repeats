@@ -1,0 +1,1 @@
+>╗И"v9O┤iQv╘z░╫═uАЦ(kвлч╘5"Y}Tр┌

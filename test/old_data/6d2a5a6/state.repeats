@@ -1,0 +1,1 @@
+þv:|ŒC—3ÆµÅ–AÿÓ°üÞVPl(‰§,hâ™¹w3
