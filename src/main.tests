@@ -1,7 +1,8 @@
 // These tests run the real main on a simulated network, disk and clock.
 import sim
 import server/scenarios {
-  checkpoint, power_loss, send_sigterm, set_disk_fault, start, udp_connect_to, wait, write_bytes,
+  checkpoint, kill, power_loss, send_sigterm, set_disk_fault, start, udp_connect_to, wait,
+  write_bytes,
 }
 
 with scenarios
@@ -164,6 +165,49 @@ test "an end has to agree with the packets, and with an earlier end" {
     expect send("STATUS a") == "OK STATUS a disputed packets=1/? readings=1"
     expect send("STATUS b") == "OK STATUS b disputed packets=1/2 readings=1"
     expect send("STATUS c") == "OK STATUS c disputed packets=1/2 readings=1"
+  })
+}
+
+test "a flight that was complete says so when its name is used again" {
+  with_server(() => {
+    for request in ["DATA a 0 0 1 100 120", "DATA a 1 2 1 900 300", "END a 2"] { _ = send(request) }
+    expect send("STATUS a") == "OK STATUS a complete packets=2/2 readings=4"
+    expect send("DATA a 0 0 1 3 4") == "ERR DATA a 0 conflict"
+    expect send("STATUS a")
+      == "OK STATUS a disputed packets=2/2 readings=4 first_conflict=DATA:0 was=complete"
+    expect send("PEAK a") == "OK PEAK a 0 end unknown lower_bound=900 at=2 reason=conflict"
+  })
+}
+
+test "neither a later message nor a restart changes a flight's first conflict" {
+  with_server(() => {
+    for request in ["DATA b 0 0 1 100 120", "DATA b 1 2 1 900 300"] { _ = send(request) }
+    expect send("DATA b 1 2 1 1500 2000") == "ERR DATA b 1 conflict"
+    expect send("END b 2") == "OK END b 2 stored"
+    expect send("END b 5") == "ERR END b 5 conflict"
+
+    status = "OK STATUS b disputed packets=2/2 readings=4 first_conflict=DATA:1 was=open"
+    expect send("STATUS b") == status
+    if each(true, false) { kill() } else { power_loss() }
+    start([])
+    expect send("STATUS b") == status
+  })
+}
+
+test "the first conflict can be an end" {
+  with_server(() => {
+    for request in ["DATA c 0 0 1 10", "END c 3"] { _ = send(request) }
+    expect send("END c 0") == "ERR END c 0 conflict"
+    expect send("STATUS c")
+      == "OK STATUS c disputed packets=1/3 readings=1 first_conflict=END:0 was=incomplete"
+  })
+}
+
+test "a flight whose very first message is a conflict was open" {
+  with_server(() => {
+    expect send("DATA d 1 0 1 5 6") == "ERR DATA d 1 conflict"
+    expect send("STATUS d")
+      == "OK STATUS d disputed packets=0/? readings=0 first_conflict=DATA:1 was=open"
   })
 }
 

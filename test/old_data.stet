@@ -25,11 +25,24 @@ fn with_data_from(commit: Str, check: fn(net.Socket)) {
 fn check_first_version(socket: net.Socket) {
   expect_reply(socket, "STATUS k", "OK STATUS k incomplete packets=1/2 readings=1")
   expect_reply(socket, "PEAK whole", "OK PEAK whole 0 end exact peak=7 at=4000000000")
+
+  // An old flight that's only disputed now does name its conflict.
+  expect_reply(socket, "END whole 0", "ERR END whole 0 conflict")
+  expect_reply(
+    socket,
+    "STATUS whole",
+    "OK STATUS whole disputed packets=1/1 readings=1 first_conflict=END:0 was=complete",
+  )
 }
 
 // It was sent `DATA a 0 0 1 100 120`, `DATA a 1 2 1 900 300`, `END a 2`, `DATA a 0 0 1 3 4`.
 fn check_old_dispute(socket: net.Socket) {
   expect_reply(socket, "PEAK a", "OK PEAK a 0 end unknown lower_bound=900 at=2 reason=conflict")
+
+  status = "OK STATUS a disputed packets=2/2 readings=4 first_conflict=unknown was=unknown"
+  expect_reply(socket, "STATUS a", status)
+  expect_reply(socket, "END a 9", "ERR END a 9 conflict")
+  expect_reply(socket, "STATUS a", status)
 }
 
 fn main() {
