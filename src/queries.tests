@@ -319,14 +319,55 @@ fn contradict(a: Stray, b: Stray) -> Bool {
   }
 }
 
-test "a flight is disputed exactly if its messages contradict each other" (strays: [Stray; 3]) {
-  datagrams = strays.map(stray => match stray {
+fn stray_datagram(stray: Stray) -> Text {
+  match stray {
     :packet(number, start, load) =>
       "DATA k {number} {seconds(start)} {seconds(1)} 1 {if load { 1 } else { 2 }}"
     :end(total) => "END k {total}"
-  })
+  }
+}
 
+test "a flight is disputed exactly if its messages contradict each other" (strays: [Stray; 3]) {
+  datagrams = strays.map(stray_datagram)
   saved = received(datagrams.map(datagram => datagram[..]))
   expect ask(saved, "STATUS k").starts_with("disputed")
     == strays.any(a => strays.any(b => contradict(a, b)))
+}
+
+// The stage of a flight that has these messages, which agree.
+fn stage_after(strays: [Stray]) -> Str {
+  some(:end(total)) = strays.first_where(stray => stray is :end(_)) else return "open"
+  for number in 0..total {
+    if not strays.any(stray => stray is :packet(sent, _, _) and sent == number) {
+      return "incomplete"
+    }
+  }
+
+  "complete"
+}
+
+// The words that should follow the counts in the status of a flight that was sent these messages.
+fn cause_of_dispute(strays: [Stray]) -> Text {
+  for at, stray in strays {
+    so_far = strays[..at + 1]
+    if not so_far.any(a => so_far.any(b => contradict(a, b))) { continue }
+    message = match stray {
+      :packet(number, _, _) => "DATA:{number}"
+      :end(total) => "END:{total}"
+    }
+
+    return "first_conflict={message} was={stage_after(strays[..at])}"
+  }
+
+  ""
+}
+
+test "whatever arrives, a status names the first conflict and the stage before it, if any" (
+  strays: [Stray; 6],
+) {
+  datagrams = strays.map(stray_datagram)
+  for count in 1..=strays.size {
+    status = ask(received(datagrams[..count].map(datagram => datagram[..])), "STATUS k")
+    expect status.words().list()[3..].join(" ") == cause_of_dispute(strays[..count])
+  }
 }
