@@ -11,6 +11,7 @@
 3. If no missing packet could fall within the window, the peak is exact, unless the sensor has contradicted itself. A slow rate is never taken for a gap, and a late packet settles the answer.
 4. Repeating or reordering packets changes nothing in the record, unless they contradict each other.
 5. A packet that the server has confirmed is never lost or changed.
+6. A disputed flight always names the conflict that first disputed it, or says `unknown` if an earlier version didn't keep it.
 
 ## Other rules
 - If several readings tie for the peak, the earliest is reported.

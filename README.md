@@ -75,13 +75,15 @@ A window is `from to`, and includes both. `to` may be `end`, and no window means
 | `PEAK flight [window]` | `exact peak=N at=T`, or `unknown lower_bound=N at=T reason=R`, where R is `missing` or `conflict`. If no reading has arrived in the window, `N at=T` is `none`. |
 | `RECORD flight [window]` | The flight's stage, and then a line for each reading (`time tension`) and each gap, in order of time. |
 | `GAPS flight [window]` | The same, with only the gaps, which name the packets to send again. |
-| `STATUS flight` | The stage and the counts, as in `incomplete packets=2/3 readings=5`. |
+| `STATUS flight` | The stage and the counts, as in `incomplete packets=2/3 readings=5`. A disputed flight's also says what disputed it. |
 
 A listing's last line is `done`, or `next T`. For the next page, ask again with T as `from`.
 
 A **gap** is all the time between the readings on either side of the missing packets, since those could have had any rate. Until `END` arrives, the time after the highest-numbered packet is a gap too, shown as `packets=7..?`.
 
 The **stage** is `open` until `END` arrives, and then `incomplete` or `complete`. After a conflict it's `disputed` for good, and each of the flight's peaks is unknown.
+
+A disputed flight's status ends with `first_conflict=M was=S`, as in `disputed packets=2/2 readings=4 first_conflict=DATA:0 was=complete`. M is the first message that it refused as a conflict, as `DATA:sequence` or `END:count`. S is its stage just before that, and a flight that held nothing was `open`. No later message changes them. Both are `unknown` if the flight was disputed by an earlier version, which didn't keep them. Those versions can't open a data folder once it holds a first conflict.
 
 ### Errors
 
@@ -109,11 +111,12 @@ The **stage** is `open` until `END` arrives, and then `incomplete` or `complete`
 - **A working sensor is never refused.** Whichever of a real flight's messages arrive, in any order, none is a conflict, and what's saved stays part of that flight. That's what the first proof about peaks needs.
 - A message is a conflict exactly if it contradicts itself or a saved one, and a duplicate exactly if it's saved already. Otherwise it's saved just as it was parsed, and no other packet or end is touched.
 - **Order and repeats make no difference.** A flight is disputed exactly if the messages that it has taken in contradict each other. If they don't, it holds all of them and nothing else.
+- The conflict that disputes a flight is saved with the dispute, as that message's kind and number, and the stage that the flight really had just before it.
 - The sensor's message gets `OK` only after its flight has accepted that very message, and the store has finished a change that returned the same receipt.
 - Wherever a valid request is cut short, the parser refuses what's left.
 
 **Saved flights,** for every change, including any that's added later
-- No change alters or removes a packet or an end, or lifts a dispute. These three are also checked on every write.
+- No change alters or removes a packet or an end, or lifts a dispute. None disputes a flight without saving a first conflict, or sets or alters one at any other time. These are also checked on every write.
 - A flight's packets agree with each other and with its end, and its counts of packets and readings are those of its saved packets. So a status or a listing says `complete` exactly if the flight has its end and every packet, and isn't disputed.
 
 **Panics**
@@ -127,11 +130,12 @@ The **stage** is `open` until `END` arrives, and then `incomplete` or `complete`
 
 ## What's only tested
 
-- Parsing a request's words and numbers, handing a query to the right code, and the wording of replies, including a page's `next` or `done` and the limit of 1,400 bytes.
-- That confirmed messages survive crashes, power failures and disk faults, that a dispute survives a power failure, and that packets can arrive at the same time.
+- Parsing a request's words and numbers, handing a query to the right code, and the wording of replies, including a status's `first_conflict` and `was`, a page's `next` or `done`, and the limit of 1,400 bytes.
+- That confirmed messages survive crashes, power failures and disk faults, that a dispute and its first conflict survive a power failure, and that packets can arrive at the same time.
 - That a request still gets its reply if the disk can't be read or the server is stopping, and which of `busy` and `down` that is.
 - That if packets arrive between a listing's pages, each reading is still listed once, or else its gap is.
 - That the store behaves as the proofs assume. Random flights are compared with plain models, both in memory and through the whole server, on a simulated disk that loses power.
+- That data from earlier versions opens. test/old_data.stet runs the built server on folders that two of them wrote.
 - That a query reads only its window's packets and their neighbors.
 - An hour's flight at 1,000 readings a second goes through the built server in test/run.stet. By hand, a day's flight at that rate took 14 s to load and under 40 MB of memory, and its peak took 0.8 s.
 

@@ -139,7 +139,8 @@ test "a duplicate isn't counted, and a packet that runs backward puts the flight
 
     expect send("DATA kite 1 {each("2", "9")} 1 5 6") == "ERR DATA kite 1 conflict"
     expect send("DATA kite 1 3 1 5 6") == "OK DATA kite 1 stored"
-    expect send("STATUS kite") == "OK STATUS kite disputed packets=3/? readings=7"
+    expect send("STATUS kite")
+      == "OK STATUS kite disputed packets=3/? readings=7 first_conflict=DATA:1 was=open"
   })
 }
 
@@ -162,9 +163,12 @@ test "an end has to agree with the packets, and with an earlier end" {
     expect send("END a 1") == "ERR END a 1 conflict"
     expect send("END b 3") == "ERR END b 3 conflict"
     expect send("DATA c 2 9 1 7") == "ERR DATA c 2 conflict"
-    expect send("STATUS a") == "OK STATUS a disputed packets=1/? readings=1"
-    expect send("STATUS b") == "OK STATUS b disputed packets=1/2 readings=1"
-    expect send("STATUS c") == "OK STATUS c disputed packets=1/2 readings=1"
+    expect send("STATUS a")
+      == "OK STATUS a disputed packets=1/? readings=1 first_conflict=END:1 was=open"
+    expect send("STATUS b")
+      == "OK STATUS b disputed packets=1/2 readings=1 first_conflict=END:3 was=incomplete"
+    expect send("STATUS c")
+      == "OK STATUS c disputed packets=1/2 readings=1 first_conflict=DATA:2 was=incomplete"
   })
 }
 
@@ -265,11 +269,31 @@ test "when copies of packets arrive at once, each is stored once, and no early p
 
 test "when two packets that overlap arrive at once, only one is stored" {
   with_server(() => {
-    _ = simulate(
-      only: [],
-      () => tasks.map_index(2, i => send("DATA kite {i} 5 1 7 8", "client-{i}")),
+    replies =
+      simulate(only: [], () => tasks.map_index(2, i => send("DATA kite {i} 5 1 7 8", "client-{i}")))
+    refused = replies.find_where(reply => reply.ends_with(" conflict")) else panic("no conflict")
+    expect send("STATUS kite")
+      == "OK STATUS kite disputed packets=1/? readings=2 first_conflict=DATA:{refused} was=open"
+  })
+}
+
+// As below, `simulate` tries a fault at each write and sync.
+test "whatever fails as two conflicts arrive at once, a dispute is saved with one of them" {
+  with_server(() => {
+    for request in ["DATA kite 0 0 1 5", "END kite 1"] { expect send(request).starts_with("OK") }
+    requests = ["DATA kite 0 0 1 9", "END kite 2"]
+    replies = simulate(() => tasks.map_index(2, i => send(requests[i], "sensor-{i}")))
+    power_loss()
+    start([])
+
+    expect send("END kite 3") == "ERR END kite 3 conflict"
+    var causes: List<Text> = ["DATA:0", "END:2"]
+    if not replies.any(reply => reply.ends_with(" conflict")) { causes.push("END:3") }
+    status = send("STATUS kite")
+    expect causes.any(
+      cause => status
+        == "OK STATUS kite disputed packets=1/1 readings=1 first_conflict={cause} was=complete"
     )
-    expect send("STATUS kite") == "OK STATUS kite disputed packets=1/? readings=2"
   })
 }
 

@@ -5,7 +5,7 @@ import ./packets { Packet, Reading, Sequence }
 import ./pages { Page }
 import ./peaks { Peak, Search }
 import ./protocol { Query, tension_text, time_text }
-import ./state { Flight, FlightName, State }
+import ./state { Conflict, Flight, FlightName, State }
 import ./timeline { Cursor, Gap, Window }
 
 // Returns none if the server hasn't heard of the flight.
@@ -59,13 +59,22 @@ pub fn answer(state: State, name: FlightName, query: Query) -> Text? {
 
 fn status(flight: Flight) -> Text {
   expected = if flight.total is some(total) { "{total}" } else { "?" }
-  "{stage(flight)} packets={flight.packets}/{expected} readings={flight.readings}"
+  text = "{stage(flight)} packets={flight.packets}/{expected} readings={flight.readings}"
+  if flight.is_disputed { "{text} {cause_text(flight.first_conflict)}" } else { text }
 }
 
 fn stage(flight: Flight) -> Str {
-  if flight.is_disputed { return "disputed" }
-  total = flight.total else return "open"
-  if flight.packets == total { "complete" } else { "incomplete" }
+  if flight.is_disputed { "disputed" } else { flight.stage().name }
+}
+
+fn cause_text(first_conflict: Conflict?) -> Text {
+  conflict = first_conflict else return "first_conflict=unknown was=unknown"
+  message = match conflict.message {
+    :packet(sequence) => "DATA:{sequence}"
+    :end(total) => "END:{total}"
+  }
+
+  "first_conflict={message} was={conflict.stage_before.name}"
 }
 
 fn find_peak(state: State, name: FlightName, flight: Flight, window: Window) -> Peak {

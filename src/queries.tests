@@ -71,8 +71,10 @@ test "an end has to leave time on the clock for the packets that are missing" {
   last = "DATA k 0 3999999999.999999999 1 5"
   expect ask(received([last, "END k 2"]), "PEAK k")
     == "unknown lower_bound=5 at=3999999999.999999999 reason=missing"
-  expect ask(received([last, "END k 3"]), "STATUS k") == "disputed packets=1/? readings=1"
-  expect ask(received(["END k 3", last]), "STATUS k") == "disputed packets=0/3 readings=0"
+  expect ask(received([last, "END k 3"]), "STATUS k")
+    == "disputed packets=1/? readings=1 first_conflict=END:3 was=open"
+  expect ask(received(["END k 3", last]), "STATUS k")
+    == "disputed packets=0/3 readings=0 first_conflict=DATA:0 was=incomplete"
 
   // With no time left for packet 1, its gap would touch no window, and this would pass for exact.
   expect ask(received(["DATA k 0 4000000000 1 5", "END k 2"]), "PEAK k")

@@ -18,6 +18,14 @@ pub type Message = packet(Packet) | end(PacketCount)
 // A conflict is a message that contradicts an earlier one.
 pub type Receipt = stored | duplicate | conflict
 
+// How much of a flight has arrived, whether or not it's disputed.
+pub type Stage = open | incomplete | complete
+
+// A message without its readings.
+pub type MessageId = packet(Sequence) | end(PacketCount)
+
+pub data Conflict { message: MessageId, stage_before: Stage }
+
 pub data Flight {
   packets: Size = 0,
   readings: Size = 0,
@@ -25,6 +33,19 @@ pub data Flight {
 
   // After a conflict, there's no telling which of the sensor's messages were right.
   is_disputed: Bool = false,
+  first_conflict: Conflict? = none,  // Earlier versions disputed a flight without keeping this.
+}
+
+pub fn Flight.stage(self) -> Stage {
+  total = @total else return :open
+  if @packets == total { :complete } else { :incomplete }
+}
+
+fn Message.id(self) -> MessageId {
+  match self {
+    :packet(packet) => :packet(packet.sequence)
+    :end(total) => :end(total)
+  }
 }
 
 type PacketKey = (Text, Sequence)
@@ -58,6 +79,18 @@ pub State is saved_state.Stored {
 
     kept_disputes_last = tx.keeps_rule("a disputed flight stays disputed", disputes_last)
     proved require kept_disputes_last
+
+    causes_last = after.flights.all_changes(before.flights, (_, was, now) => {
+      if was?.is_disputed != true and now?.is_disputed == true {
+        now?.first_conflict is not none
+      } else {
+        now?.first_conflict == was?.first_conflict
+      }
+    })
+
+    kept_causes_last =
+      tx.keeps_rule("a first conflict is saved with its dispute, and never changed", causes_last)
+    proved require kept_causes_last
 
     ends_are_fixed = after.flights.all_changes(
       before.flights,
@@ -159,6 +192,18 @@ pub fn State.receive(edit self, name: FlightName, message: Message) -> Receipt {
       == ((old self).is_disputed(other) or (other == name and result is :conflict))
   }
 
+  // **The first conflict** is saved with the dispute, and no other message touches it.
+  spec begins_dispute = result is :conflict and not (old self).is_disputed(name)
+  claim if begins_dispute and (old self).is_valid() {
+    @first_conflict(name) is some(conflict) and conflict.describes(message, old self, name)
+  } by {
+    (old self).counts_show_completeness(name)
+  }
+
+  claim every other: Text {
+    (other == name and begins_dispute) or @first_conflict(other) == (old self).first_conflict(other)
+  }
+
   // **A working sensor is never refused,** and what's saved stays part of its flight.
   claim every sent: List<Packet> {
     if packets.is_flight(sent)
@@ -190,7 +235,11 @@ pub fn State.receive(edit self, name: FlightName, message: Message) -> Receipt {
     :end(total) => @add_end(name, edit flight, total)
   }
 
-  if receipt is :conflict { flight.is_disputed = true }
+  if receipt is :conflict and not flight.is_disputed {
+    flight.is_disputed = true
+    flight.first_conflict = Conflict { message: message.id(), stage_before: flight.stage() }
+  }
+
   if @flights.get(name) != flight { @flights.put(name, flight) }
 
   prove every other: Text {

@@ -39,6 +39,22 @@ test "an end or a dispute can't be undone" {
   expect not is_allowed(state => state.flights.remove("kite"))
 }
 
+test "a first conflict can't be changed, dropped, or saved apart from its dispute" {
+  other = Conflict { message: :end(4), stage_before: :incomplete }
+  expect is_allowed(state => { _ = state.receive(each("kite", "new"), :end(4)) })
+  expect not is_allowed(state => {
+    _ = state.flights.update("kite", flight => { flight.first_conflict = each(some(other), none) })
+  })
+
+  expect is_allowed(state => state.flights.put("new", Flight {
+    is_disputed: true,
+    first_conflict: other,
+  }))
+
+  expect not is_allowed(state => state.flights.put("new", Flight { is_disputed: true }))
+  expect not is_allowed(state => state.flights.put("new", Flight { first_conflict: other }))
+}
+
 // The whole flight would be a correct span too, so only this notices if the index stops helping.
 test "a query reads just its window's packets, and a neighbor on each side" {
   var saved = State {}

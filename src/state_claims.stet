@@ -65,6 +65,22 @@ pub spec fn State.holds(self, name: Text, message: Message) -> Bool {
 
 pub spec fn State.is_disputed(self, name: Text) -> Bool { @flights.row(name)?.is_disputed == true }
 
+spec fn State.first_conflict(self, name: Text) -> Conflict? { @flights.row(name)?.first_conflict }
+
+// Whether this names the message, and the stage that the flight had when the message came.
+spec fn Conflict.describes(self, refused: Message, before: State, name: Text) -> Bool {
+  names_it = match refused {
+    :packet(packet) => @message is :packet(number) and number == packet.sequence
+    :end(total) => @message is :end(count) and count == total
+  }
+
+  names_it and match @stage_before {
+    :open => before.total(name) is none
+    :incomplete => before.total(name) is not none and not before.is_complete(name)
+    :complete => before.is_complete(name)
+  }
+}
+
 // Whether the sensor sends this in the flight whose packets were `sent`.
 pub spec fn Message.is_from(self, sent: [Packet]) -> Bool {
   match self {
