@@ -24,6 +24,15 @@ fn with_data_from(commit: Str, check: fn(net.Socket)) {
 // It was sent `DATA k 0 4000000000 1 5`, `END k 2`, `DATA whole 0 4000000000 1 7`, `END whole 1`.
 fn check_first_version(socket: net.Socket) {
   expect_reply(socket, "STATUS k", "OK STATUS k incomplete packets=1/2 readings=1")
+  unknown = "unknown lower_bound=5 at=4000000000 reason=missing"
+  expect_reply(socket, "PEAK k", "OK PEAK k 0 end {unknown}")
+  expect_reply(socket, "PEAK k 4000000000 end", "OK PEAK k 4000000000 end {unknown}")
+  expect_reply(
+    socket,
+    "GAPS k",
+    "OK GAPS k 0 end incomplete\ngap packets=1..1 after=4000000000 before=end\ndone",
+  )
+
   expect_reply(socket, "PEAK whole", "OK PEAK whole 0 end exact peak=7 at=4000000000")
 
   // An old flight that's only disputed now does name its conflict.
