@@ -100,9 +100,12 @@ pub State is saved_state.Stored {
       tx.keeps_rule("a flight's end is never changed or removed", ends_are_fixed)
     proved require kept_ends_are_fixed
 
-    // This one is proved of every change, and never runs.
+    // These are proved of every change, and never run.
     if not tx.skips_proof {
       proved require if before.is_valid() { after.is_valid() }
+      proved require every name: Text {
+        if before.is_valid() and before.ends_in_time(name) { after.ends_in_time(name) }
+      }
     }
   }
 }
@@ -170,11 +173,15 @@ pub fn State.receive(edit self, name: FlightName, message: Message) -> Receipt {
   claim if result is :conflict { @flights.row(name)?.is_disputed == true }
 
   // **Conflicts.** A message is refused exactly if it contradicts itself or one that's saved.
-  claim if (old self).is_valid() {
+  claim if (old self).is_valid()
+      and ((old self).ends_in_time(name) or not (old self).holds(name, message)) {
     (result is :conflict) == not (old self).admits(name, message)
   }
 
   claim if (old self).is_valid() { @is_valid() }
+  claim every other: Text {
+    if (old self).is_valid() and (old self).ends_in_time(other) { @ends_in_time(other) }
+  }
 
   // A message that isn't refused is saved, and nothing else is.
   claim if (old self).is_valid() { (result is :duplicate) == (old self).holds(name, message) }

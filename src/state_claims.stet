@@ -9,7 +9,8 @@ pub spec fn State.has_flight(self, name: Text) -> Bool { @flights.row(name) is n
 
 pub spec fn State.total(self, name: Text) -> PacketCount? { @flights.row(name)?.total }
 
-// What's true of a new server, and after every change. The claims about answers rest on it.
+// What's true of a new server, and after every change. The claims about answers rest on it, so it
+// may only say what every earlier version kept true as well.
 pub spec fn State.is_valid(self) -> Bool {
   every name: Text { @is_in_order(name) and @is_counted(name) }
 }
@@ -17,8 +18,18 @@ pub spec fn State.is_valid(self) -> Bool {
 // Whether a flight's packets agree with each other and with its end.
 pub spec fn State.is_in_order(self, name: Text) -> Bool {
   @is_numbered(name) and every number: Sequence {
-    if @packet(name, number) is some(packet) { @admits(name, :packet(packet)) }
+    if @packet(name, number) is some(packet) {
+      packet.has_room_before()
+        and @packets_agree_with(name, :packet(packet))
+        and if @total(name) is some(total) { number < total }
+    }
   }
+}
+
+// Whether a flight's end leaves time on the clock for the packets that are missing. No change makes
+// this false, but the first version saved ends that don't.
+spec fn State.ends_in_time(self, name: Text) -> Bool {
+  if @total(name) is some(total) { @packets_agree_with(name, :end(total)) }
 }
 
 spec fn State.is_numbered(self, name: Text) -> Bool {
@@ -238,7 +249,7 @@ proof fn counts_grow(before: State, after: State, name: Text, added: Packet, lim
 
 pub proof fn new_state_is_valid() {
   claim State {}.is_valid()
-  claim every name: Text { State {}.reflects(name, []) }
+  claim every name: Text { State {}.ends_in_time(name) and State {}.reflects(name, []) }
 
   prove every name: Text { State {}.is_counted(name) } by {
     State {}.counts_stop_at(name, 0, packets.max_packets)
