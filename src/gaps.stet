@@ -94,6 +94,34 @@ pub proof fn settled_means_no_gap(saved: State, name: Text, window: Window) {
   }
 }
 
+// Whether each packet that the end counts has arrived, or is kept out of the window by one that
+// has. Unlike `is_settled`, this doesn't ask whether there's any time at which it could be. Nothing
+// comes after a window that runs to the end.
+pub spec fn shuts_out_the_missing(saved: State, name: Text, window: Window) -> Bool {
+  every number: Sequence {
+    if saved.total(name) is some(total) and number < total and saved.packet(name, number) is none {
+      any other: Sequence {
+        saved.packet(name, other) is some(packet)
+          and ((other > number and packet.start <= window.from)
+            or (other < number and window.to <= packet.true_end() and window.to < packets.max_time))
+      }
+    }
+  }
+}
+
+pub proof fn settled_shuts_out(saved: State, name: Text, window: Window) {
+  require saved.is_in_order(name)
+
+  claim if is_settled(saved, name, window) { shuts_out_the_missing(saved, name, window) }
+
+  settled_means_no_gap(saved, name, window)
+  prove every number: Sequence {
+    if saved.total(name) is some(total) and number < total and saved.packet(name, number) is none {
+      is_gap(saved, name, gap_around(saved, name, number))
+    }
+  }
+}
+
 spec fn gap_around(saved: State, name: Text, number: PacketCount) -> Gap {
   first = run_start(saved, name, number)
   end = run_end(saved, name, number)

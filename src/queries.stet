@@ -35,6 +35,13 @@ pub fn answer(state: State, name: FlightName, query: Query) -> Text? {
       }
   }
 
+  // **Whichever version saved the flight,** an exact peak overlooks no packet that its end counts.
+  claim if state.is_valid() and query is :peak(window) and result is some(text) {
+    if text.starts_with("exact") { gaps.shuts_out_the_missing(state, name, window) }
+  } by {
+    if query is :peak(window) { gaps.settled_shuts_out(state, name, window) }
+  }
+
   // A listing's reply is the right page of the window that was asked for.
   claim if state.is_valid() and query is :record(window) | :gaps(window) and result is some(text) {
     any page: Page {

@@ -373,3 +373,66 @@ test "whatever arrives, a status names the first conflict and the stage before i
     expect status.words().list()[3..].join(" ") == cause_of_dispute(strays[..count])
   }
 }
+
+// ## Flights that the first version saved
+// Its ends didn't have to leave time on the clock for the packets that were missing.
+
+// The time that's this many nanoseconds before the clock runs out.
+fn before_last(nanoseconds: Int) -> Text {
+  if nanoseconds == 0 { return "4000000000" }
+  "3999999999.{1_000_000_000 - nanoseconds}".without_trailing_zeros()
+}
+
+// Packet n has one reading, a nanosecond after packet n - 1's. Packet `last` is the highest to
+// arrive, with `time_left` on the clock, and the end counts `lost` more.
+test "however little time an end leaves, a missing packet is listed and makes a peak unknown" {
+  last = each(0..3)
+  time_left = each(0..3)
+  lost = each(0..4)
+  var arrived = List<Int>(), saved = State()
+  for number in 0..=last {
+    if number < last and each(true, false) { continue }
+    arrived.push(number)
+    start = packets.max_time - time_left - (last - number)
+    _ = saved.receive("k", :packet(Packet { sequence: number, start, spacing: 1, samples: [5] }))
+  }
+
+  state.end_as_first_version(edit saved, "k", last + 1 + lost)
+
+  // Here a time is counted back from the clock's last instant, which is the same as `end`.
+  for from in 0..7 {
+    for to in 0..=from {
+      is_unknown = List.filled_by(last + 1 + lost, i => i).any(missing => arrived.all(number => {
+        time = time_left + last - number
+        (number < missing and (to < time or to == 0)) or (number > missing and from > time)
+      }))
+
+      window = "{before_last(from)} {before_last(to)}"
+      expect ask(saved, "PEAK k {window}").starts_with("unknown") == is_unknown
+      for verb in ["RECORD", "GAPS"] {
+        expect ask(saved, "{verb} k {window}").contains("gap") == is_unknown
+      }
+    }
+  }
+}
+
+// The last page takes every length, from one line to full.
+test "a gap after the clock's last instant is listed once, and its page fits in a datagram" {
+  count = each(1..=120)
+  last = packets.max_packets - 2
+  var saved = State()
+  _ = saved.receive("k", :packet(Packet {
+    sequence: last,
+    start: packets.max_time - (count - 1),
+    spacing: 1,
+    samples: List.filled(count, packets.Tension(5)),
+  }))
+
+  state.end_as_first_version(edit saved, "k", last + 2)
+
+  from = before_last(count - 1)
+  expect all_lines(saved, "RECORD", from)
+    == List.filled_by(count, i => "{before_last(count - 1 - i)} 5")
+      + ["gap packets={last + 1}..{last + 1} after=4000000000 before=end"]
+  expect "OK RECORD {"k".repeat(64)} {from} end {ask(saved, "RECORD k {from} end")}\n".size <= 1400
+}

@@ -17,6 +17,11 @@ fn packet(sequence: Sequence) -> Packet {
   Packet { sequence, start: sequence, spacing: 1, samples: [5] }
 }
 
+// Saves an end as the first version did, whether or not it leaves time for the missing packets.
+pub fn end_as_first_version(edit saved: State, name: FlightName, total: PacketCount) {
+  saved.flights.put(name, Flight { ..saved.flight(name) else Flight {}, total })
+}
+
 test "a packet can be added, but not changed or removed" {
   expect is_allowed(state => { _ = state.receive("kite", :packet(packet(1))) })
   expect not is_allowed(state => state.packets.put(("kite", 0), Packet {
