@@ -7,7 +7,7 @@
 
 ## Rules that must always hold
 1. Every reading is at its true time: its packet's start, plus its own packet's spacing for each reading before it.
-2. A peak is never called exact if a missing packet could fall within the window. The highest reading seen is then only a lower bound.
+2. A peak is never called exact if a missing packet could fall within the window, whichever version saved the flight. The highest reading seen is then only a lower bound.
 3. If no missing packet could fall within the window, the peak is exact, unless the sensor has contradicted itself. A slow rate is never taken for a gap, and a late packet settles the answer.
 4. Repeating or reordering packets changes nothing in the record, unless they contradict each other.
 5. A packet that the server has confirmed is never lost or changed.
@@ -19,6 +19,7 @@
 - A flight never ends by timing out, and is never deleted.
 - `END` carries no time, so if a flight's last packet is missing, every window that reaches past the latest reading is unknown.
 - A packet is a conflict if it leaves no time for the missing ones before or after it, at a nanosecond each. So packet 1 can't start at time 0, and an `END` can't count more packets than fit before the clock runs out.
+- The first version did save such an `END`. Its flight stays `incomplete`, and any window that runs to `end`, or to 4,000,000,000, lists the gap and has an unknown peak, with `reason=missing`.
 - An invalid message doesn't dispute its flight. Its packet just stays missing.
 - A message that gets `down` may leave no trace, even if it's a conflict. The flight is disputed only once the conflict is saved.
 - At a shutdown, datagrams that the server hasn't read yet are lost like any others, and queries that are still running get `down`.

@@ -79,7 +79,7 @@ A window is `from to`, and includes both. `to` may be `end`, and no window means
 
 A listing's last line is `done`, or `next T`. For the next page, ask again with T as `from`.
 
-A **gap** is all the time between the readings on either side of the missing packets, since those could have had any rate. Until `END` arrives, the time after the highest-numbered packet is a gap too, shown as `packets=7..?`.
+A **gap** is all the time between the readings on either side of the missing packets, since those could have had any rate. Until `END` arrives, the time after the highest-numbered packet is a gap too, shown as `packets=7..?`. After that, any last packets that are missing are in every window that runs to `end`.
 
 The **stage** is `open` until `END` arrives, and then `incomplete` or `complete`. After a conflict it's `disputed` for good, and each of the flight's peaks is unknown.
 
@@ -100,6 +100,7 @@ A disputed flight's status ends with `first_conflict=M was=S`, as in `disputed p
 **Peaks**
 - **An exact peak is the true one.** Take any flight, at any rates, of which the server holds any of the packets, and either the right count or none. A peak that it calls exact is a real reading at its true time, and no reading in the window is higher, even in the packets that never arrived.
 - **The reply says `exact` if no missing packet could fall within the window,** and the flight isn't disputed, and at no other time. So a complete flight is exact in every window, and a late packet settles a window once the packets around it are unbroken.
+- **Whichever version saved the flight,** an exact peak overlooks no packet that its `END` counts. Each has arrived, or is kept out of the window by one that has.
 - Exact or not, the reading given is the highest that has arrived in the window, and the earliest of any that tie. It's `none` only if there are none.
 
 **The record and the gaps**
@@ -109,7 +110,7 @@ A disputed flight's status ends with `first_conflict=M was=S`, as in `disputed p
 
 **Receiving**
 - **A working sensor is never refused.** Whichever of a real flight's messages arrive, in any order, none is a conflict, and what's saved stays part of that flight. That's what the first proof about peaks needs.
-- A message is a conflict exactly if it contradicts itself or a saved one, and a duplicate exactly if it's saved already. Otherwise it's saved just as it was parsed, and no other packet or end is touched.
+- A message is a duplicate exactly if it's saved already, and any other is a conflict exactly if it contradicts itself or a saved one. Otherwise it's saved just as it was parsed, and no other packet or end is touched.
 - **Order and repeats make no difference.** A flight is disputed exactly if the messages that it has taken in contradict each other. If they don't, it holds all of them and nothing else.
 - The conflict that disputes a flight is saved with the dispute, as that message's kind and number, and the stage that the flight really had just before it.
 - The sensor's message gets `OK` only after its flight has accepted that very message, and the store has finished a change that returned the same receipt.
@@ -117,7 +118,7 @@ A disputed flight's status ends with `first_conflict=M was=S`, as in `disputed p
 
 **Saved flights,** for every change, including any that's added later
 - No change alters or removes a packet or an end, or lifts a dispute. None disputes a flight without saving a first conflict, or sets or alters one at any other time. These are also checked on every write.
-- A flight's packets agree with each other and with its end, and its counts of packets and readings are those of its saved packets. So a status or a listing says `complete` exactly if the flight has its end and every packet, and isn't disputed.
+- No change makes a flight's packets disagree with each other or with its end, and its counts of packets and readings are those of its saved packets. So a status or a listing says `complete` exactly if the flight has its end and every packet, and isn't disputed.
 
 **Panics**
 - No index, sum or range check in the server's own code can fail, apart from a flight's two counts outgrowing 2⁵⁶. A flight can't have that many readings.
@@ -125,7 +126,7 @@ A disputed flight's status ends with `first_conflict=M was=S`, as in `disputed p
 ### Where the proofs stop
 - They take the store's word for its tables, and for what "finished" means. They don't rely on the index of start times, which only makes a query faster.
 - They cover the calls that return, and don't rule out a panic in a library.
-- Most rest on the last point above, which is proved of a new data folder and of each change, but isn't checked at run time. An earlier version could break it in one way: by accepting an `END` and a packet that left the missing ones no time before the clock runs out at 4,000,000,000 s. If such a packet has a reading at that very instant, the gap after it isn't listed, and doesn't make a peak unknown.
+- Most suppose that a flight's packets are in order, below its count, and rightly counted. That's proved of a new data folder and of each change, and every earlier version had the same rules, but it isn't checked when a folder is opened.
 - They begin with a parsed request, and end with the readings, gaps and counts that go into a reply. Of the reply's words, they cover only a confirmation's `OK`, a peak's `exact` and a stage's `complete`.
 
 ## What's only tested

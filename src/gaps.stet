@@ -2,12 +2,18 @@
 // each one. None of this runs.
 import ./packets { Packet, PacketCount, Sequence, Time }
 import ./state { Span, State }
-import ./timeline { Cursor, Gap, Window }
+import ./timeline { Cursor, Gap, Instant, Window }
 
 // Whether packet `number` is missing and could have a reading at `time`, going by what has arrived.
-// Until the end arrives, any packet may be followed by another.
-pub spec fn could_be_at(saved: State, name: Text, number: PacketCount, time: Time) -> Bool {
-  (if saved.total(name) is some(total) { number < total }) and every other: Sequence {
+// Until the end arrives, any packet may be followed by another, for as long as the clock runs.
+pub spec fn could_be_at(saved: State, name: Text, number: PacketCount, time: Instant) -> Bool {
+  could_be_sent = if saved.total(name) is some(total) {
+    number < total
+  } else {
+    time <= packets.max_time
+  }
+
+  could_be_sent and every other: Sequence {
     if saved.packet(name, other) is some(packet) {
       (other < number and packet.true_end() < time) or (other > number and time < packet.start)
     }
@@ -17,8 +23,8 @@ pub spec fn could_be_at(saved: State, name: Text, number: PacketCount, time: Tim
 // Whether no missing packet could fall within the window.
 pub spec fn is_settled(saved: State, name: Text, window: Window) -> Bool {
   every number: PacketCount {
-    every time: Time {
-      if window.from <= time <= window.to { not could_be_at(saved, name, number, time) }
+    every time: Instant {
+      if window.from <= time <= window.last_time() { not could_be_at(saved, name, number, time) }
     }
   }
 }
@@ -52,7 +58,7 @@ pub spec fn is_at(saved: State, name: Text, cursor: Cursor) -> Bool {
 }
 
 // **Gaps.** A missing packet could be at just those times that its gap covers.
-pub proof fn gaps_cover_the_missing(saved: State, name: Text, number: PacketCount, time: Time) {
+pub proof fn gaps_cover_the_missing(saved: State, name: Text, number: PacketCount, time: Instant) {
   require saved.is_in_order(name)
 
   claim could_be_at(saved, name, number, time) == any gap: Gap {
@@ -85,8 +91,8 @@ pub proof fn settled_means_no_gap(saved: State, name: Text, window: Window) {
 
   if every gap: Gap { not (is_gap(saved, name, gap) and gap.reaches(window)) } {
     prove every number: PacketCount {
-      every time: Time {
-        if window.from <= time <= window.to { not could_be_at(saved, name, number, time) }
+      every time: Instant {
+        if window.from <= time <= window.last_time() { not could_be_at(saved, name, number, time) }
       }
     } by {
       gaps_cover_the_missing(saved, name, number, time)
@@ -179,7 +185,8 @@ pub proof fn unbroken_run_settles(
 ) {
   require saved.packet(name, first.sequence) == first, saved.packet(name, last.sequence) == last
   require first.sequence == 0 or first.start <= window.from
-  require last.true_end() >= window.to
+  require (last.true_end() >= window.to
+      and (window.to < packets.max_time or saved.ends_in_time(name)))
     or (saved.total(name) is some(total) and total == last.sequence + 1)
   require every number: Sequence {
     if first.sequence < number < last.sequence { saved.packet(name, number) is not none }

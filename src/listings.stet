@@ -16,7 +16,7 @@ pub fn first_page(saved: State, name: FlightName, total: PacketCount?, listing: 
   // **Listings.** Up to where the next page begins, it has each reading and gap once, in order, and
   // nothing else.
   claim if saved.is_in_order(name) {
-    is_right_until(result, packets.max_time + 1, saved, name, listing)
+    is_right_until(result, timeline.past_clock + 1, saved, name, listing)
   }
 
   window = listing.window
@@ -133,7 +133,8 @@ pub spec fn is_right_until(
 // **Paging.** Each line of a listing is either on its first page, or in the listing that's asked
 // for next, and never in both. A page that says "done" leaves nothing out.
 pub proof fn pages_join(page: Page, line: Line, saved: State, name: Text, listing: Listing) {
-  require saved.is_in_order(name), is_right_until(page, packets.max_time + 1, saved, name, listing)
+  require saved.is_in_order(name),
+    is_right_until(page, timeline.past_clock + 1, saved, name, listing)
 
   spec is_here = page.lines.has(line)
   spec is_later = page.next is some(from) and is_due(line, saved, name, Listing {

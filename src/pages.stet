@@ -4,7 +4,8 @@ import ./packets { Reading, Time }
 import ./protocol { tension_text, time_text }
 import ./timeline { Gap }
 
-// With its first and last lines, a reply stays within 1,400 bytes and isn't fragmented.
+// With its first and last lines, and one gap more, a reply stays within 1,400 bytes and isn't
+// fragmented.
 const max_body_size = 1_200
 
 pub type Line = reading(Reading) | gap(Gap)
@@ -26,19 +27,20 @@ pub fn Page.new() -> Page {
 pub fn Page.is_full(self) -> Bool { @next is not none }
 
 pub fn Page.add(edit self, line: Line) {
-  proved require line.first_time() <= packets.max_time
-
   claim @follows(old self, line)
 
   if @is_full() { return }
   text = line.text()
 
   // No line is near the limit. But if one didn't fit on an empty page, paging would never end.
-  if @body.is_empty() or @body.size + text.size < max_body_size {
+  fits = @body.is_empty() or @body.size + text.size < max_body_size
+
+  // No page can begin after the clock has run out, so a gap that's there goes on this one.
+  if not fits and line.earliest() is some(time) {
+    @next = time
+  } else {
     @body.add("{text}\n")
     @lines = proof_only(@lines + [line])
-  } else {
-    @next = line.earliest()
   }
 }
 
@@ -58,9 +60,7 @@ fn Line.text(self) -> Text {
   }
 }
 
-fn Line.earliest(self) -> Time {
-  proved require @first_time() <= packets.max_time
-
+fn Line.earliest(self) -> Time? {
   match self {
     :reading(reading) => reading.time
     :gap(gap) => gap.earliest()

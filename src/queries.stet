@@ -46,7 +46,7 @@ pub fn answer(state: State, name: FlightName, query: Query) -> Text? {
   claim if state.is_valid() and query is :record(window) | :gaps(window) and result is some(text) {
     any page: Page {
       text == page_text(state.summary(name), page)
-        and listings.is_right_until(page, packets.max_time + 1, state, name, Listing {
+        and listings.is_right_until(page, timeline.past_clock + 1, state, name, Listing {
           window,
           with_readings: query is :record(_),
         })

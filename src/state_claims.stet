@@ -28,7 +28,7 @@ pub spec fn State.is_in_order(self, name: Text) -> Bool {
 
 // Whether a flight's end leaves time on the clock for the packets that are missing. No change makes
 // this false, but the first version saved ends that don't.
-spec fn State.ends_in_time(self, name: Text) -> Bool {
+pub spec fn State.ends_in_time(self, name: Text) -> Bool {
   if @total(name) is some(total) { @packets_agree_with(name, :end(total)) }
 }
 

@@ -17,12 +17,9 @@ pub data Gap {
   before: Time?,    // none at its end
 }
 
-// The first time at which a missing reading could be. A gap after the clock's last instant has no
-// such time, but it touches no window either.
-pub fn Gap.earliest(self) -> Time {
-  proved require @first_time() <= packets.max_time
-
-  if @after is some(time) { time + 1 } else { 0 }
+// The first time at which a missing reading could be, or none if the clock has run out.
+pub fn Gap.earliest(self) -> Time? {
+  if @after is some(time) { Time.of(time + 1) } else { 0 }
 }
 
 fn Gap.touches(self, window: Window) -> Bool {
@@ -53,18 +50,32 @@ pub fn Cursor.gap_before(self, packet: Packet, window: Window) -> Gap? {
 // The same for the rest of the flight. Until its total is known, more packets may always follow.
 pub fn Cursor.gap_at_end(self, total: PacketCount?, window: Window) -> Gap? {
   spec has_ended = total is some(count) and count <= @next
-  claim (result is not none) == (not has_ended and @precedes(window.to))
+  spec reaches_it = @precedes(if total is none { window.to } else { window.last_time() })
+  claim (result is not none) == (not has_ended and reaches_it)
 
   var gap = Gap { first: @next, last: none, after: @latest, before: none }
   if total is some(count) {
     if count <= @next { return none }
     gap.last = count - 1
+
+    // The end says that these packets were sent. So a window that runs to the end takes them in,
+    // even if the first version saved an end that leaves them no time on the clock.
+    if window.to == packets.max_time { return gap }
   }
 
   if gap.touches(window) { gap } else { none }
 }
 
 // ## Terms for claims
+
+// A packet that an end counts has to be somewhere. So claims have one more instant after the clock
+// runs out, which is only in a window that runs to the end.
+pub const past_clock = packets.max_time + 1
+pub type Instant = Int where 0 <= it <= past_clock
+
+pub spec fn Window.last_time(self) -> Int {
+  if @to == packets.max_time { past_clock } else { @to }
+}
 
 pub spec fn Gap.has_packet(self, number: Int) -> Bool {
   @first <= number and if @last is some(last) { number <= last }
@@ -75,11 +86,12 @@ pub spec fn Gap.first_time(self) -> Int {
 }
 
 pub spec fn Gap.last_time(self) -> Int {
-  if @before is some(time) { time - 1 } else { packets.max_time }
+  if @before is some(time) { return time - 1 }
+  if @last is none { packets.max_time } else { past_clock }
 }
 
 pub spec fn Gap.reaches(self, window: Window) -> Bool {
-  @first_time() <= window.to and window.from <= @last_time()
+  max(@first_time(), window.from) <= min(@last_time(), window.last_time())
 }
 
 pub spec fn Cursor.first_time(self) -> Int {

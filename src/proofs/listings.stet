@@ -83,7 +83,7 @@ proof fn reaches_end(
     identical(after, before)
   }
 
-  claim is_right_until(after, packets.max_time + 1, saved, name, listing)
+  claim is_right_until(after, timeline.past_clock + 1, saved, name, listing)
 
   gaps.finds_gap_at_end(saved, name, cursor, listing.window)
   line: Line? = if cursor.gap_at_end(saved.total(name), listing.window) is some(gap) {
@@ -92,7 +92,7 @@ proof fn reaches_end(
     none
   }
 
-  advances(before, after, line, cursor.first_time(), packets.max_time + 1, saved, name, listing)
+  advances(before, after, line, cursor.first_time(), timeline.past_clock + 1, saved, name, listing)
 }
 
 proof fn only_readings_within(packet: Packet, saved: State, name: Text, listing: Listing) {
