@@ -137,6 +137,7 @@ A disputed flight's status ends with `first_conflict=M was=S`, as in `disputed p
 - That if packets arrive between a listing's pages, each reading is still listed once, or else its gap is.
 - That the store behaves as the proofs assume. Random flights are compared with plain models, both in memory and through the whole server, on a simulated disk that loses power.
 - That data from earlier versions opens. test/old_data.stet runs the built server on folders that two of them wrote.
+- That the `record` helper prints every page, and fails for a disputed flight. test/readme.stet runs it as it's written above.
 - That a query reads only its window's packets and their neighbors.
 - An hour's flight at 1,000 readings a second goes through the built server in test/run.stet. By hand, a day's flight at that rate took 14 s to load and under 40 MB of memory, and its peak took 0.8 s.
 
