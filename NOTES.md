@@ -1,9 +1,7 @@
 # Notes
 
 ## Open questions
-- **What if the sensor contradicts itself?** SPEC.md has packets that are lost, repeated or reordered, but not two different packets with one number, or times that run backward. The server can't tell which one is right. It keeps the first, refuses the second, and never again calls a peak of that flight exact. That's the safe choice for a load, but one bad packet costs the whole flight its exact answers, even long after it was complete. Its `lower_bound` then comes from the packets that were kept, which may be the wrong ones. The alternatives are to keep both and doubt only their times, or to let the engineer lift a dispute.
-- **Can a sensor use a name twice, as after a reboot?** The server supposes not. If it does, the old flight is disputed and the new one's clashing packets aren't saved. If all of those happen to be lost, the two flights merge unnoticed. A run id in each packet would keep them apart.
-- **Who may send and ask?** SPEC.md names no sign-in, so there's none. The server is meant for the test site's own network.
+None.
 
 ## Rules that must always hold
 1. Every reading is at its true time: its packet's start, plus its own packet's spacing for each reading before it.
@@ -12,6 +10,7 @@
 4. Repeating or reordering packets changes nothing in the record, unless they contradict each other.
 5. A packet that the server has confirmed is never lost or changed.
 6. A disputed flight always names the conflict that first disputed it, or says `unknown` if an earlier version didn't keep it.
+7. One conflict disputes a flight for good, and nobody can lift that.
 
 ## Other rules
 - If several readings tie for the peak, the earliest is reported.

@@ -53,7 +53,7 @@ record kite
 
 A request is one datagram, holding one line of words that ends with a newline. A datagram that doesn't end with a newline, or has a second one, is `invalid newline`. A request gets one datagram in reply, of at most 1,400 bytes, which begins with `OK` or `ERR` and says which request it answers. Any request can safely be sent again. A datagram that doesn't begin with one of the words below gets no reply.
 
-- A **flight** is named by 1 to 64 letters, digits, `-`, `_` and `.`. Give each flight a new name.
+- A **flight** is named by 1 to 64 letters, digits, `-`, `_` and `.`.
 - **Times** are seconds on the sensor's clock, from 0 to 4,000,000,000, with up to nine decimal places.
 - **Tensions** are newtons, within ±1,000,000,000, with up to three decimal places. No number is ever rounded.
 
@@ -65,6 +65,8 @@ A request is one datagram, holding one line of words that ends with a newline. A
 | `END flight count` | The flight is over, and had `count` packets. It may arrive before some of them. |
 
 Packets are numbered from 0, up to 2³² − 1, and each starts after the last reading of the one before. The reply is `stored` or `duplicate`, and comes once the message is on disk. A sensor that can listen should repeat a message until it gets one. One that can't should send `END` several times.
+
+**Use a new name for each flight and at every power-up,** such as `kite-7.boot-31`. There's no run id, so only the name keeps two runs apart. If a second run's message clashes with the first's, it's refused and the flight is disputed. If none that arrives does, the two runs merge unnoticed.
 
 ### From the engineer
 
@@ -81,7 +83,7 @@ A listing's last line is `done`, or `next T`. For the next page, ask again with 
 
 A **gap** is all the time between the readings on either side of the missing packets, since those could have had any rate. Until `END` arrives, the time after the highest-numbered packet is a gap too, shown as `packets=7..?`. After that, any last packets that are missing are in every window that runs to `end`.
 
-The **stage** is `open` until `END` arrives, and then `incomplete` or `complete`. After a conflict it's `disputed` for good, and each of the flight's peaks is unknown.
+The **stage** is `open` until `END` arrives, and then `incomplete` or `complete`. After one conflict it's `disputed` for good. Nobody can lift that, and each of the flight's peaks is unknown. **A disputed flight's lower bound comes only from the packets that were kept.** Those may be the wrong ones, so the true peak could even be lower, and a refused packet's readings never count, however high they are.
 
 A disputed flight's status ends with `first_conflict=M was=S`, as in `disputed packets=2/2 readings=4 first_conflict=DATA:0 was=complete`. M is the first message that it refused as a conflict, as `DATA:sequence` or `END:count`. S is its stage just before that, and a flight that held nothing was `open`. No later message changes them. Both are `unknown` if the flight was disputed by an earlier version, which didn't keep them. Those versions can't open a data folder once it holds a first conflict.
 
