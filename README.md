@@ -68,6 +68,8 @@ Packets are numbered from 0, up to 2³² − 1, and each starts after the last r
 
 **Use a new name for each flight and at every power-up,** such as `kite-7.boot-31`. There's no run id, so only the name keeps two runs apart. If a second run's message clashes with the first's, it's refused and the flight is disputed. If none that arrives does, the two runs merge unnoticed.
 
+**A sensor that can't listen should pace a backlog, at 200 packets a second or fewer,** since it never learns which ones were dropped. That was measured with 3,600 packets of 1,000 readings, over loopback on four cores, three times at each rate. All were saved at 200, 1,000 and 5,000 a second, but with no pause over 90% were lost. A radio link or a slower disk may take less, so try yours and check the count in `STATUS`.
+
 ### From the engineer
 
 A window is `from to`, and includes both. `to` may be `end`, and no window means the whole flight.
