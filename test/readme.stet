@@ -1,5 +1,6 @@
 // Runs README.md's `record` helper against the built server. Only its port is changed.
 import exec
+import io
 import net
 import settings
 import ./client { connect, expect_reply, start_server }
@@ -17,8 +18,8 @@ fn helper(name: Str) -> Text {
 
 fn expect_record(port: net.Port, flight: Str, lines: Str, warning: Str, code: Int) {
   ask = helper("ask").replace("/9000", "/{port}")
-  script = "{ask}{helper("record")}record {flight}"
-  ran = exec.run(exec.any_shell("bash", script), timeout: 60s)
+  io.save("record.sh", "{ask}{helper("record")}record \"$1\"\n")
+  ran = exec.run(exec.any_program("bash", ["record.sh", flight]), timeout: 60s)
   output = ran.unchecked_output.utf8_lossy()
   errors = ran.error.utf8_lossy()
   if output != lines {
