@@ -103,7 +103,7 @@ A disputed flight's status ends with `first_conflict=M was=S`, as in `disputed p
 
 **Peaks**
 - **An exact peak is the true one.** Take any flight, at any rates, of which the server holds any of the packets, and either the right count or none. A peak that it calls exact is a real reading at its true time, and no reading in the window is higher, even in the packets that never arrived.
-- **The reply says `exact` if no missing packet could fall within the window,** and the flight isn't disputed, and at no other time. So a complete flight is exact in every window, and a late packet settles a window once the packets around it are unbroken.
+- **The reply says `exact` if no missing packet could fall within the window,** and the flight isn't disputed, and at no other time. So a complete flight is exact in every window, and a late packet settles a window once the packets around it are unbroken. For a window that runs to `end`, those include the last ones that `END` counts.
 - **Whichever version saved the flight,** an exact peak overlooks no packet that its `END` counts. Each has arrived, or is kept out of the window by one that has.
 - Exact or not, the reading given is the highest that has arrived in the window, and the earliest of any that tie. It's `none` only if there are none.
 
@@ -122,7 +122,7 @@ A disputed flight's status ends with `first_conflict=M was=S`, as in `disputed p
 
 **Saved flights,** for every change, including any that's added later
 - No change alters or removes a packet or an end, or lifts a dispute. None disputes a flight without saving a first conflict, or sets or alters one at any other time. These are also checked on every write.
-- No change makes a flight's packets disagree with each other or with its end, and its counts of packets and readings are those of its saved packets. So a status or a listing says `complete` exactly if the flight has its end and every packet, and isn't disputed.
+- No change makes a flight's packets disagree with each other or with its end. Its counts of packets and readings are always those of its saved packets. So a status or a listing says `complete` exactly if the flight has its end and every packet, and isn't disputed.
 
 **Panics**
 - No index, sum or range check in the server's own code can fail, apart from a flight's two counts outgrowing 2⁵⁶. A flight can't have that many readings.
@@ -143,7 +143,7 @@ A disputed flight's status ends with `first_conflict=M was=S`, as in `disputed p
 - That data from earlier versions opens. test/old_data.stet runs the built server on folders that two of them wrote.
 - That the `record` helper prints every page, and fails for a disputed flight. test/readme.stet runs it as it's written above.
 - That a query reads only its window's packets and their neighbors.
-- An hour's flight at 1,000 readings a second goes through the built server in test/run.stet. By hand, a day's flight at that rate took 14 s to load and under 40 MB of memory, and its peak took 0.8 s.
+- An hour's flight at 1,000 readings a second goes through the built server in test/run.stet. By hand, a day's flight at that rate took 20 to 30 s to load and about 60 MB of memory, and its peak took about 1 s.
 
 ## How it's built
 
