@@ -11,6 +11,10 @@ None.
 5. A packet that the server has confirmed is never lost or changed.
 6. A disputed flight always names the conflict that first disputed it, or says `unknown` if an earlier version didn't keep it.
 7. One conflict disputes a flight for good, and nobody can lift that.
+8. `within` is never said if the line passed the limit in that window, even in a packet that never arrived.
+9. An exact spell is a whole spell of the real flight, with its true ends and peak, whatever the missing packets hold.
+10. `spells` and `seconds` are the window's true figures, and `min_spells` and `min_seconds` are never above the true ones.
+11. Paging never splits, repeats, drops or relabels a spell, and no reply is over 1,400 bytes.
 
 ## Other rules
 - If several readings tie for the peak, the earliest is reported.
@@ -23,3 +27,6 @@ None.
 - A message that gets `down` may leave no trace, even if it's a conflict. The flight is disputed only once the conflict is saved.
 - At a shutdown, datagrams that the server hasn't read yet are lost like any others, and queries that are still running get `down`.
 - Each page of a listing shows the flight as it was when that page was asked for.
+- A run whose only readings above `limit` are outside the window isn't a spell of that window.
+- The gaps that make a spell `missing` are those that `GAPS` lists for the whole flight. So none follows an open flight's reading at 4,000,000,000, where the clock runs out, but one does if the first version saved an `END` that counts more packets.
+- `SPELLS` and `LOAD` count their words before they check the flight's name. The other requests check the name first.
