@@ -1,12 +1,13 @@
-// Lists a window's gaps, and its readings if they're wanted, in order of time.
+// Lists a window's gaps, and its readings or its spells if they're wanted, in order of time.
 part proofs/listings
 
 import ./gaps
 import ./packets { Packet, PacketCount, Sequence }
 import ./pages { Line, Page }
 import ./peaks
-import ./state { FlightName, State }
-import ./timeline { Cursor, Gap, Window }
+import ./spells { Finder, Spell, Thresholds }
+import ./state { Flight, FlightName, State }
+import ./timeline { Cursor, Gap, whole_flight, Window }
 
 pub data Listing { window: Window, with_readings: Bool }
 
@@ -21,7 +22,7 @@ pub fn first_page(saved: State, name: FlightName, total: PacketCount?, listing: 
 
   window = listing.window
   span = saved.span_around(name, window)
-  var page = Page(), cursor = Cursor {}
+  var page = Page(pages.max_body_size), cursor = Cursor {}
   for row in saved.packets_in(name, span) {
     invariant if saved.is_in_order(name) {
       gaps.is_walking(saved, name, span, cursor, _rest.rows_left())
@@ -93,6 +94,45 @@ fn add_readings(
   }
 }
 
+// A spell is listed only once it has ended, so no page has part of one.
+pub fn first_page_of_spells(
+  saved: State,
+  name: FlightName,
+  flight: Flight,
+  thresholds: Thresholds,
+  window: Window,
+) -> Page {
+  span = saved.span_around(name, window.with_lead_in())
+  var page = Page(pages.max_spells_body_size), cursor = Cursor {}
+  var finder = Finder { thresholds, window }
+  for row in saved.packets_in(name, span) {
+    packet = row.value()
+
+    // Even a gap that's outside the window puts the spell beside it in doubt.
+    if cursor.gap_before(packet, whole_flight) is not none {
+      add_spell(edit page, finder.end_run(:missing), flight)
+    }
+
+    if cursor.gap_before(packet, window) is some(gap) { page.add(:gap(gap)) }
+    for index in 0..packet.samples.size {
+      add_spell(edit page, finder.add(packet.reading(index)), flight)
+    }
+
+    if page.is_full() { return page }
+    cursor = Cursor.past(packet)
+  }
+
+  ends_in_gap = cursor.gap_at_end(flight.total, whole_flight) is not none
+  add_spell(edit page, finder.end_run(if ends_in_gap { :missing } else { none }), flight)
+  if cursor.gap_at_end(flight.total, window) is some(gap) { page.add(:gap(gap)) }
+  page
+}
+
+fn add_spell(edit page: Page, ended: Spell?, flight: Flight) {
+  spell = ended else return
+  page.add(:spell(if flight.is_disputed { Spell { ..spell, doubt: :conflict } } else { spell }))
+}
+
 // ## Terms for claims
 
 // Whether the line belongs in the listing.
@@ -103,6 +143,7 @@ pub spec fn is_due(line: Line, saved: State, name: Text, listing: Listing) -> Bo
         and peaks.was_taken(reading, packet, listing.window)
     }
     :gap(gap) => gaps.is_gap(saved, name, gap) and gap.reaches(listing.window)
+    :spell(_) => false
   }
 }
 

@@ -321,6 +321,99 @@ test "whatever fails, a packet is saved whole or leaves a gap, and a confirmed o
   })
 }
 
+// ## Spells and the verdict on the load
+
+fn send_all(requests: [Str]) {
+  for request in requests { expect send(request).ends_with(" stored") }
+}
+
+test "a spell lasts while the pull stays above its release, across packets and rates" {
+  with_server(() => {
+    send_all([
+      "DATA a 0 0 1 100 950 1200 980 1100 900",
+      "DATA a 1 6 0.25 950 800 1000 1300 1300 700",
+      "END a 2",
+    ])
+
+    expect send("SPELLS a 1000 900") == """
+      OK SPELLS a 1000 900 0 end complete
+      spell first=1 last=4 exact peak=1200 at=2
+      spell first=6.5 last=7 exact peak=1300 at=6.75
+      done
+      """
+
+    // The second spell ends on the window's edge, and is whole.
+    expect send("SPELLS a 1000 900 3 7") == """
+      OK SPELLS a 1000 900 3 7 complete
+      spell first=3 last=4 unknown lower_bound=1100 at=4 reason=window
+      spell first=6.5 last=7 exact peak=1300 at=6.75
+      done
+      """
+  })
+}
+
+test "the spells beside a gap are unknown, until a late packet joins them" {
+  with_server(() => {
+    send_all(["DATA b 0 0 1 100 1200 950", "DATA b 2 5 1 1100 1050 200 1400 300", "END b 3"])
+    expect send("SPELLS b 1000 900") == """
+      OK SPELLS b 1000 900 0 end incomplete
+      spell first=1 last=2 unknown lower_bound=1200 at=1 reason=missing
+      gap packets=1..1 after=2 before=5
+      spell first=5 last=6 unknown lower_bound=1100 at=5 reason=missing
+      spell first=8 last=8 exact peak=1400 at=8
+      done
+      """
+    expect send("SPELLS b 1000 900 5 5") == """
+      OK SPELLS b 1000 900 5 5 incomplete
+      spell first=5 last=5 unknown lower_bound=1100 at=5 reason=missing
+      done
+      """
+
+    send_all(["DATA b 1 3 0.5 1600 990"])
+    expect send("SPELLS b 1000 900") == """
+      OK SPELLS b 1000 900 0 end complete
+      spell first=1 last=6 exact peak=1600 at=3
+      spell first=8 last=8 exact peak=1400 at=8
+      done
+      """
+  })
+}
+
+test "a flight's last spell is exact once it has ended, and none is once it's disputed" {
+  with_server(() => {
+    send_all(["DATA c 0 0 1 1200 100 1100"])
+    expect send("SPELLS c 1000 900") == """
+      OK SPELLS c 1000 900 0 end open
+      spell first=0 last=0 exact peak=1200 at=0
+      spell first=2 last=2 unknown lower_bound=1100 at=2 reason=missing
+      gap packets=1..? after=2 before=end
+      done
+      """
+
+    send_all(["END c 1"])
+    expect send("SPELLS c 1000 900 1 end") == """
+      OK SPELLS c 1000 900 1 end complete
+      spell first=2 last=2 exact peak=1100 at=2
+      done
+      """
+
+    expect send("END c 0") == "ERR END c 0 conflict"
+    expect send("SPELLS c 1000 900 1 end") == """
+      OK SPELLS c 1000 900 1 end disputed
+      spell first=2 last=2 unknown lower_bound=1100 at=2 reason=conflict
+      done
+      """
+  })
+}
+
+test "a query about overloads fails as any other does" {
+  with_server(() => {
+    expect send("SPELLS a 900 1000") == "ERR SPELLS invalid release"
+    expect send("SPELLS a 1000 900 7 3") == "ERR SPELLS invalid window"
+    expect send("SPELLS zz 1000 900") == "ERR SPELLS zz 1000 900 0 end no_such_flight"
+  })
+}
+
 // ## The whole server against a plain model
 // The proofs take the store's word for its tables. This checks it on disk, across restarts, with
 // numbers whose keys differ in length and two flights whose names begin alike.

@@ -1,16 +1,21 @@
 // One datagram's worth of a listing. A page ends with the time at which the next one begins, so the
 // server remembers nothing between pages, and a lost one can simply be asked for again.
 import ./packets { Reading, Time }
-import ./protocol { tension_text, time_text }
+import ./protocol { peak_text, tension_text, time_text }
+import ./spells { Spell }
 import ./timeline { Gap }
 
 // With its first and last lines, and one gap more, a reply stays within 1,400 bytes and isn't
 // fragmented.
-const max_body_size = 1_200
+pub const max_body_size = 1_200
 
-pub type Line = reading(Reading) | gap(Gap)
+// A listing of spells has two tensions more in its first line.
+pub const max_spells_body_size = max_body_size - 2 * " -999999999.999".size
+
+pub type Line = reading(Reading) | gap(Gap) | spell(Spell)
 
 pub type Page {
+  max_size: Size,
   body: Text = "",
   pub readonly lines: ProofOnly<List<Line>> = proof_only([]),
   pub readonly next: Time? = none,
@@ -18,10 +23,10 @@ pub type Page {
   claim @body.is_empty() == (@lines.size == 0)
   claim @body.bytes == @lines.flat_map(line => line.text().bytes + ['\n'])
 
-pub fn Page.new() -> Page {
+pub fn Page.new(max_size: Size) -> Page {
   claim result.lines == [] and result.next is none
 
-  Page {}
+  Page { max_size }
 }
 
 pub fn Page.is_full(self) -> Bool { @next is not none }
@@ -33,7 +38,7 @@ pub fn Page.add(edit self, line: Line) {
   text = line.text()
 
   // No line is near the limit. But if one didn't fit on an empty page, paging would never end.
-  fits = @body.is_empty() or @body.size + text.size < max_body_size
+  fits = @body.is_empty() or @body.size + text.size < @max_size
 
   // No page can begin after the clock has run out, so a gap that's there goes on this one.
   if not fits and line.earliest() is some(time) {
@@ -57,6 +62,8 @@ fn Line.text(self) -> Text {
       before = gap.before.map(time_text) else "end"
       "gap packets={gap.first}..{last} after={after} before={before}"
     }
+    :spell(spell) =>
+      "spell first={time_text(spell.first)} last={time_text(spell.last)} {peak_text(spell.peak())}"
   }
 }
 
@@ -64,6 +71,7 @@ fn Line.earliest(self) -> Time? {
   match self {
     :reading(reading) => reading.time
     :gap(gap) => gap.earliest()
+    :spell(spell) => spell.first
   }
 }
 
@@ -73,6 +81,7 @@ pub spec fn Line.first_time(self) -> Int {
   match self {
     :reading(reading) => reading.time
     :gap(gap) => gap.first_time()
+    :spell(spell) => spell.first
   }
 }
 
@@ -80,6 +89,7 @@ pub spec fn Line.last_time(self) -> Int {
   match self {
     :reading(reading) => reading.time
     :gap(gap) => gap.last_time()
+    :spell(spell) => spell.last
   }
 }
 

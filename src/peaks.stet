@@ -2,7 +2,8 @@
 import ./packets { Packet, PacketCount, Reading }
 import ./timeline { Cursor, Window }
 
-pub type Doubt = missing | conflict
+// Only a spell can be cut short by its window.
+pub type Doubt = missing | conflict | window
 
 // The reading is the highest that has arrived, or none if the window has none. If several are
 // equal, it's the earliest.

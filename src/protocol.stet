@@ -1,6 +1,8 @@
 // Parses a datagram into a request, and writes the numbers in a reply. README.md describes the
 // protocol.
-import ./packets { Newtons, Packet, PacketCount, Sequence, Spacing, Tension, Time }
+import ./packets { Newtons, Packet, PacketCount, Reading, Sequence, Spacing, Tension, Time }
+import ./peaks { Peak }
+import ./spells { Thresholds }
 import ./state { FlightName, Message }
 import ./timeline { Window }
 
@@ -13,9 +15,10 @@ pub table Verb | word: Str {
   peak         | "PEAK"
   record       | "RECORD"
   gaps         | "GAPS"
+  spells       | "SPELLS"
 }
 
-pub type Query = status | peak(Window) | record(Window) | gaps(Window)
+pub type Query = status | peak(Window) | record(Window) | gaps(Window) | spells(Thresholds, Window)
 pub type Action = report(Message) | ask(Query)
 pub data Request { flight: FlightName, action: Action }
 
@@ -29,6 +32,8 @@ pub type Invalid =
   | spacing
   | samples
   | count
+  | limit
+  | release
   | window
 
 // Replies can be lost, repeated and reordered too, so each one begins with this.
@@ -40,6 +45,8 @@ pub fn Request.subject(self) -> Text {
     :ask(:peak(window)) => "PEAK {@flight} {window_text(window)}"
     :ask(:record(window)) => "RECORD {@flight} {window_text(window)}"
     :ask(:gaps(window)) => "GAPS {@flight} {window_text(window)}"
+    :ask(:spells(thresholds, window)) =>
+      "SPELLS {@flight} {thresholds_text(thresholds)} {window_text(window)}"
   }
 }
 
@@ -47,6 +54,23 @@ pub fn time_text(time: Time) -> Text { Seconds.units(time).text().without_traili
 
 pub fn tension_text(tension: Tension) -> Text {
   Newtons.units(tension.units).text().without_trailing_zeros()
+}
+
+// A lower bound has a label of its own, so that a script can't take it for the peak.
+pub fn peak_text(peak: Peak) -> Text {
+  match peak {
+    :exact(highest) => "exact peak={reading_text(highest)}"
+    :unknown(highest, reason) => "unknown lower_bound={reading_text(highest)} reason={reason.name}"
+  }
+}
+
+fn reading_text(highest: Reading?) -> Text {
+  reading = highest else return "none"
+  "{tension_text(reading.tension)} at={time_text(reading.time)}"
+}
+
+fn thresholds_text(thresholds: Thresholds) -> Text {
+  "{tension_text(thresholds.limit)} {tension_text(thresholds.release)}"
 }
 
 fn window_text(window: Window) -> Text {
@@ -69,6 +93,9 @@ pub fn parse(verb: Verb, datagram: [u8]) -> Request fails Invalid {
 
   words = (datagram.utf8() else fail :arguments).words().list()
   [_, name, ..] = words[..] else fail :arguments
+
+  // A query with thresholds has its words counted before its flight is checked.
+  if verb is :spells and words.size is not 4 | 6 { fail :arguments }
   flight = FlightName.of(name) else fail :flight
   Request { flight, action: parse_action(verb, words[2..]) }
 }
@@ -84,7 +111,18 @@ fn parse_action(verb: Verb, words: [Str]) -> Action fails Invalid {
     :peak => :ask(:peak(parse_window(words)))
     :record => :ask(:record(parse_window(words)))
     :gaps => :ask(:gaps(parse_window(words)))
+    :spells => {
+      [limit, release, ..] = words else fail :arguments
+      :ask(:spells(parse_thresholds(limit, release), parse_window(words[2..])))
+    }
   }
+}
+
+fn parse_thresholds(limit_word: Str, release_word: Str) -> Thresholds fails Invalid {
+  limit = parse_tension(limit_word) else fail :limit
+  release = parse_tension(release_word) else fail :release
+  if release > limit { fail :release }
+  Thresholds { limit, release }
 }
 
 fn parse_window(words: [Str]) -> Window fails Invalid {

@@ -57,6 +57,16 @@ test "a window has both of its ends, or is the whole flight" {
   expect parsed("PEAK kite {each("2 1", "-1 1", "end end", "1 x")}") fails :window
 }
 
+test "a query with thresholds is refused for its number of words, or else its first wrong part" {
+  verb = "SPELLS"
+  expect parsed("{verb} {each("k", "a/b")} {each("", "x", "x x x", "x x x x x")}") fails :arguments
+  expect parsed("{verb} a/b x x x x") fails :flight
+  expect parsed("{verb} k {each("x", "1000.0001", "1000000001")} x x x") fails :limit
+  expect parsed("{verb} k 5 {each("x", "0.0001", "-1000000001", "5.001")} x x") fails :release
+  expect parsed("{verb} k 5 5 {each("7 3", "x 3", "end end")}") fails :window
+  expect parsed("{verb} k 5.0 -0.50 1.50 end").subject() == "{verb} k 5 -0.5 1.5 end"
+}
+
 test "a number reads back as it was written" (time: Time, tension: Tension) {
   expect parse_time(time_text(time)) == time
   expect parse_tension(tension_text(tension)) == tension

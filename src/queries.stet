@@ -4,7 +4,7 @@ import ./listings { Listing }
 import ./packets { Packet, Reading, Sequence }
 import ./pages { Page }
 import ./peaks { Peak, Search }
-import ./protocol { Query, tension_text, time_text }
+import ./protocol { peak_text, Query }
 import ./state { Conflict, Flight, FlightName, State }
 import ./timeline { Cursor, Gap, Window }
 
@@ -61,6 +61,8 @@ pub fn answer(state: State, name: FlightName, query: Query) -> Text? {
       listing = Listing { window, with_readings: query is :record(_) }
       page_text(flight, listings.first_page(state, name, flight.total, listing))
     }
+    :spells(thresholds, window) =>
+      page_text(flight, listings.first_page_of_spells(state, name, flight, thresholds, window))
   }
 }
 
@@ -97,7 +99,7 @@ fn find_peak(state: State, name: FlightName, flight: Flight, window: Window) -> 
 
   claim if flight.is_disputed { result is :unknown(_, :conflict) }
 
-  claim if not flight.is_disputed { result is not :unknown(_, :conflict) }
+  claim if not flight.is_disputed { result is :exact(_) | :unknown(_, :missing) }
 
   // It's exact whenever no missing packet could fall within the window, and only then.
   claim if state.is_in_order(name) and not flight.is_disputed {
@@ -141,19 +143,6 @@ fn find_peak(state: State, name: FlightName, flight: Flight, window: Window) -> 
   }
 
   search.finish(flight.total, flight.is_disputed)
-}
-
-// A lower bound has a label of its own, so that a script can't take it for the peak.
-fn peak_text(peak: Peak) -> Text {
-  match peak {
-    :exact(highest) => "exact peak={reading_text(highest)}"
-    :unknown(highest, reason) => "unknown lower_bound={reading_text(highest)} reason={reason.name}"
-  }
-}
-
-fn reading_text(highest: Reading?) -> Text {
-  reading = highest else return "none"
-  "{tension_text(reading.tension)} at={time_text(reading.time)}"
 }
 
 fn page_text(flight: Flight, page: Page) -> Text { "{stage(flight)}\n{page.text()}" }

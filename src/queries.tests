@@ -2,7 +2,7 @@ import sim
 import ./protocol
 
 // Returns a State that has received these datagrams.
-fn received(datagrams: [Str]) -> State {
+pub fn received(datagrams: [Str]) -> State {
   var saved = State()
   for datagram in datagrams {
     request = parsed(datagram)
@@ -19,7 +19,7 @@ fn parsed(text: Str) -> protocol.Request {
   }
 }
 
-fn ask(saved: State, text: Str) -> Text {
+pub fn ask(saved: State, text: Str) -> Text {
   request = parsed(text)
   :ask(query) = request.action else panic("that's not a query")
   answer(saved, request.flight, query) else "no such flight"
@@ -111,10 +111,16 @@ test "a listing begins with its flight's stage" {
 }
 
 // Follows a listing from page to page, and returns its lines.
-fn all_lines(saved: State, verb: Str, start: Str = "0", to: Str = "end") -> List<Text> {
+pub fn all_lines(
+  saved: State,
+  verb: Str,
+  start: Str = "0",
+  to: Str = "end",
+  thresholds: Str = "",
+) -> List<Text> {
   var lines = List<Text>(), from: Text = start
   loop {
-    page = ask(saved, "{verb} k {from} {to}")
+    page = ask(saved, "{verb} k {thresholds} {from} {to}")
     page_lines = page.lines()
     for line in page_lines[1..page_lines.size - 1] { lines.push(line) }
     from = page_lines[page_lines.size - 1].strip_prefix("next ") else return lines
@@ -378,7 +384,7 @@ test "whatever arrives, a status names the first conflict and the stage before i
 // Its ends didn't have to leave time on the clock for the packets that were missing.
 
 // The time that's this many nanoseconds before the clock runs out.
-fn before_last(nanoseconds: Int) -> Text {
+pub fn before_last(nanoseconds: Int) -> Text {
   if nanoseconds == 0 { return "4000000000" }
   "3999999999.{1_000_000_000 - nanoseconds}".without_trailing_zeros()
 }

@@ -9,6 +9,9 @@ pub const whole_flight = Window { from: 0, to: packets.max_time }
 
 pub fn Window.has(self, time: Time) -> Bool { @from <= time <= @to }
 
+// Adds a nanosecond before the window, so that a walk begins with a reading that's outside it.
+pub fn Window.with_lead_in(self) -> Window { Window { from: max(@from - 1, 0), to: @to } }
+
 // A run of missing packets, whose readings could be at any time between two that have arrived.
 pub data Gap {
   first: PacketCount,
