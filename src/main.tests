@@ -341,6 +341,9 @@ test "a spell lasts while the pull stays above its release, across packets and r
       spell first=6.5 last=7 exact peak=1300 at=6.75
       done
       """
+    expect send("LOAD a 1000.0 900") == "OK LOAD a 1000 900 0 end exceeded spells=2 seconds=3.5"
+    expect send("LOAD a 1000 1000") == "OK LOAD a 1000 1000 0 end exceeded spells=3 seconds=0.25"
+    expect send("LOAD a 1300 900") == "OK LOAD a 1300 900 0 end within"
 
     // The second spell ends on the window's edge, and is whole.
     expect send("SPELLS a 1000 900 3 7") == """
@@ -349,6 +352,9 @@ test "a spell lasts while the pull stays above its release, across packets and r
       spell first=6.5 last=7 exact peak=1300 at=6.75
       done
       """
+    expect send("LOAD a 1000 900 3 7") == "OK LOAD a 1000 900 3 7 exceeded spells=2 seconds=1.5"
+    expect send("LOAD a 1000 900 3 3") == "OK LOAD a 1000 900 3 3 within"
+    expect send("LOAD a 1000 900 6.8 6.9") == "OK LOAD a 1000 900 6.8 6.9 no_readings"
   })
 }
 
@@ -368,6 +374,9 @@ test "the spells beside a gap are unknown, until a late packet joins them" {
       spell first=5 last=5 unknown lower_bound=1100 at=5 reason=missing
       done
       """
+    expect send("LOAD b 1000 900") == "OK LOAD b 1000 900 0 end exceeded min_spells=2 min_seconds=2"
+    expect send("LOAD b 1500 900") == "OK LOAD b 1500 900 0 end unknown reason=missing"
+    expect send("LOAD b 1500 900 5 end") == "OK LOAD b 1500 900 5 end within"
 
     send_all(["DATA b 1 3 0.5 1600 990"])
     expect send("SPELLS b 1000 900") == """
@@ -376,6 +385,8 @@ test "the spells beside a gap are unknown, until a late packet joins them" {
       spell first=8 last=8 exact peak=1400 at=8
       done
       """
+    expect send("LOAD b 1000 900") == "OK LOAD b 1000 900 0 end exceeded spells=2 seconds=5"
+    expect send("LOAD b 1500 900") == "OK LOAD b 1500 900 0 end exceeded spells=1 seconds=5"
   })
 }
 
@@ -403,11 +414,16 @@ test "a flight's last spell is exact once it has ended, and none is once it's di
       spell first=2 last=2 unknown lower_bound=1100 at=2 reason=conflict
       done
       """
+    expect send("LOAD c 1000 900") == "OK LOAD c 1000 900 0 end unknown reason=conflict"
+    expect send("LOAD c 5000 900") == "OK LOAD c 5000 900 0 end unknown reason=conflict"
   })
 }
 
 test "a query about overloads fails as any other does" {
   with_server(() => {
+    expect send("LOAD a 1000") == "ERR LOAD invalid arguments"
+    expect send("LOAD a 1000.0001 900") == "ERR LOAD invalid limit"
+    expect send("LOAD zz 1000 900") == "ERR LOAD zz 1000 900 0 end no_such_flight"
     expect send("SPELLS a 900 1000") == "ERR SPELLS invalid release"
     expect send("SPELLS a 1000 900 7 3") == "ERR SPELLS invalid window"
     expect send("SPELLS zz 1000 900") == "ERR SPELLS zz 1000 900 0 end no_such_flight"

@@ -16,9 +16,17 @@ pub table Verb | word: Str {
   record       | "RECORD"
   gaps         | "GAPS"
   spells       | "SPELLS"
+  load         | "LOAD"
 }
 
-pub type Query = status | peak(Window) | record(Window) | gaps(Window) | spells(Thresholds, Window)
+pub type Query =
+  | status
+  | peak(Window)
+  | record(Window)
+  | gaps(Window)
+  | spells(Thresholds, Window)
+  | load(Thresholds, Window)
+
 pub type Action = report(Message) | ask(Query)
 pub data Request { flight: FlightName, action: Action }
 
@@ -47,6 +55,8 @@ pub fn Request.subject(self) -> Text {
     :ask(:gaps(window)) => "GAPS {@flight} {window_text(window)}"
     :ask(:spells(thresholds, window)) =>
       "SPELLS {@flight} {thresholds_text(thresholds)} {window_text(window)}"
+    :ask(:load(thresholds, window)) =>
+      "LOAD {@flight} {thresholds_text(thresholds)} {window_text(window)}"
   }
 }
 
@@ -95,7 +105,7 @@ pub fn parse(verb: Verb, datagram: [u8]) -> Request fails Invalid {
   [_, name, ..] = words[..] else fail :arguments
 
   // A query with thresholds has its words counted before its flight is checked.
-  if verb is :spells and words.size is not 4 | 6 { fail :arguments }
+  if verb is :spells | :load and words.size is not 4 | 6 { fail :arguments }
   flight = FlightName.of(name) else fail :flight
   Request { flight, action: parse_action(verb, words[2..]) }
 }
@@ -111,9 +121,11 @@ fn parse_action(verb: Verb, words: [Str]) -> Action fails Invalid {
     :peak => :ask(:peak(parse_window(words)))
     :record => :ask(:record(parse_window(words)))
     :gaps => :ask(:gaps(parse_window(words)))
-    :spells => {
+    :spells | :load => {
       [limit, release, ..] = words else fail :arguments
-      :ask(:spells(parse_thresholds(limit, release), parse_window(words[2..])))
+      thresholds = parse_thresholds(limit, release)
+      window = parse_window(words[2..])
+      :ask(if verb is :spells { :spells(thresholds, window) } else { :load(thresholds, window) })
     }
   }
 }

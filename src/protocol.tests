@@ -58,7 +58,7 @@ test "a window has both of its ends, or is the whole flight" {
 }
 
 test "a query with thresholds is refused for its number of words, or else its first wrong part" {
-  verb = "SPELLS"
+  verb = each("SPELLS", "LOAD")
   expect parsed("{verb} {each("k", "a/b")} {each("", "x", "x x x", "x x x x x")}") fails :arguments
   expect parsed("{verb} a/b x x x x") fails :flight
   expect parsed("{verb} k {each("x", "1000.0001", "1000000001")} x x x") fails :limit

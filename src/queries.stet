@@ -4,9 +4,10 @@ import ./listings { Listing }
 import ./packets { Packet, Reading, Sequence }
 import ./pages { Page }
 import ./peaks { Peak, Search }
-import ./protocol { peak_text, Query }
+import ./protocol { peak_text, Query, time_text }
 import ./state { Conflict, Flight, FlightName, State }
 import ./timeline { Cursor, Gap, Window }
+import ./verdicts { Verdict }
 
 // Returns none if the server hasn't heard of the flight.
 pub fn answer(state: State, name: FlightName, query: Query) -> Text? {
@@ -14,7 +15,7 @@ pub fn answer(state: State, name: FlightName, query: Query) -> Text? {
 
   // **Stages.** A status or a listing calls a flight complete exactly if it has its end and all of
   // its packets, and isn't disputed.
-  claim if state.is_valid() and query is not :peak(_) and result is some(text) {
+  claim if state.is_valid() and query is not :peak(_) | :load(_, _) and result is some(text) {
     text.starts_with("complete") == (state.is_complete(name) and not state.is_disputed(name))
   } by {
     state.counts_show_completeness(name)
@@ -63,6 +64,8 @@ pub fn answer(state: State, name: FlightName, query: Query) -> Text? {
     }
     :spells(thresholds, window) =>
       page_text(flight, listings.first_page_of_spells(state, name, flight, thresholds, window))
+    :load(thresholds, window) =>
+      verdict_text(verdicts.judge(state, name, flight, thresholds, window))
   }
 }
 
@@ -143,6 +146,17 @@ fn find_peak(state: State, name: FlightName, flight: Flight, window: Window) -> 
   }
 
   search.finish(flight.total, flight.is_disputed)
+}
+
+fn verdict_text(verdict: Verdict) -> Text {
+  match verdict {
+    :unknown(reason) => "unknown reason={reason.name}"
+    :exceeded_at_least(figures) =>
+      "exceeded min_spells={figures.spells} min_seconds={time_text(figures.duration)}"
+    :exceeded(figures) => "exceeded spells={figures.spells} seconds={time_text(figures.duration)}"
+    :within => "within"
+    :no_readings => "no_readings"
+  }
 }
 
 fn page_text(flight: Flight, page: Page) -> Text { "{stage(flight)}\n{page.text()}" }

@@ -15,6 +15,7 @@ test "paging keeps each spell and each gap of a flight that lost every other pac
 
   saved = received(datagrams.map(datagram => datagram[..]))
   expect all_lines(saved, "SPELLS", thresholds: "1000 900") == lines
+  expect ask(saved, "LOAD k 1000 900") == "exceeded min_spells=1 min_seconds=0"
 }
 
 // Each packet has one reading, so every page begins at the start of one.
@@ -40,8 +41,10 @@ test "nothing follows a spell at the clock's last instant, unless an old end say
   var saved = received(["DATA k 0 4000000000 1 5"])
   spell = "spell first=4000000000 last=4000000000"
   expect ask(saved, "SPELLS k 4 3") == "open\n{spell} exact peak=5 at=4000000000\ndone"
+  expect ask(saved, "LOAD k 5 3") == "within"
 
   state.end_as_first_version(edit saved, "k", 2)
+  expect ask(saved, "LOAD k 5 3") == "unknown reason=missing"
   expect ask(saved, "SPELLS k 4 3") == """
     incomplete
     {spell} unknown lower_bound=5 at=4000000000 reason=missing

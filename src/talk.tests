@@ -38,7 +38,7 @@ table sample_arguments(verb: protocol.Verb) -> Str {
   :end                      => "2"
   :status                   => ""
   :peak or :record or :gaps => "0 9"
-  :spells                   => "4 3 0 9"
+  :spells or :load          => "4 3 0 9"
 }
 
 // There are more tries than permits for queries, in case a failure keeps one.
@@ -53,7 +53,7 @@ test "whatever the request, a failed read is reported, and changes and blocks no
         :end => "ERR END damaged 2 down"
         :status => status  // It reads no packets.
         :peak | :record | :gaps => "ERR {verb.word} damaged 0 9 down"
-        :spells => "ERR {verb.word} damaged 4 3 0 9 down"
+        :spells | :load => "ERR {verb.word} damaged 4 3 0 9 down"
       }
     }
 
