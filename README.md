@@ -1,6 +1,6 @@
 # Tether test flight logger
 
-A UDP server that logs a kite line's tension during test flights. It rebuilds each flight's timeline from packets that may be lost, repeated or reordered, and calls a peak load exact only if no missing packet could fall within the window.
+A UDP server that logs a kite line's tension during test flights. It rebuilds each flight's timeline from packets that may be lost, repeated or reordered, and calls a peak load exact only if no missing packet could fall within the window. It also finds the spells in which the line was overloaded, and judges a flight against its load limit.
 
 ## Running it
 
@@ -49,6 +49,22 @@ record() {
 record kite
 ```
 
+### Checking a flight against a limit
+
+Say that the line's working load is 800 N. `LOAD` says whether the pull passed it, how often and for how long, and `SPELLS` says when:
+
+```bash
+ask LOAD kite 800 650    # OK LOAD kite 800 650 0 end exceeded spells=1 seconds=0.01
+ask SPELLS kite 800 650  # OK SPELLS kite 800 650 0 end complete
+                         # spell first=2.11 last=2.12 exact peak=812.5 at=2.11
+                         # done
+ask LOAD kite 900 750    # OK LOAD kite 900 750 0 end within
+```
+
+**Only `within` clears the line.** After `reason=missing` or `min_spells`, have the packets that `GAPS` names sent again, and `END` if the flight is open, and ask once more.
+
+The second tension is the **release**, to which the pull has to fall to end a spell. Put it below the limit by a little more than the noise, from trough to crest, which `RECORD` shows for a steady pull. With noise of ±60 N, 650 suits a limit of 800. If it's too near the limit, one surge counts as many short spells. If it's below the pull between surges, they merge into one. `seconds` is the spells' time above the release, so it grows as you lower that: compare flights only at the same release. The choice never changes whether a flight is `within`.
+
 ## The protocol
 
 A request is one datagram, holding one line of words that ends with a newline. A datagram that doesn't end with a newline, or has a second one, is `invalid newline`. A request gets one datagram in reply, of at most 1,400 bytes, which begins with `OK` or `ERR` and says which request it answers. Any request can safely be sent again. A datagram that doesn't begin with one of the words below gets no reply.
@@ -79,6 +95,8 @@ A window is `from to`, and includes both. `to` may be `end`, and no window means
 | `PEAK flight [window]` | `exact peak=N at=T`, or `unknown lower_bound=N at=T reason=R`, where R is `missing` or `conflict`. If no reading has arrived in the window, `N at=T` is `none`. |
 | `RECORD flight [window]` | The flight's stage, and then a line for each reading (`time tension`) and each gap, in order of time. |
 | `GAPS flight [window]` | The same, with only the gaps, which name the packets to send again. |
+| `SPELLS flight limit release [window]` | The same as `GAPS`, with a line for each spell among the gaps. |
+| `LOAD flight limit release [window]` | A verdict on the whole window, in one line. |
 | `STATUS flight` | The stage and the counts, as in `incomplete packets=2/3 readings=5`. A disputed flight's also says what disputed it. |
 
 A listing's last line is `done`, or `next T`. For the next page, ask again with T as `from`.
@@ -88,6 +106,31 @@ A **gap** is all the time between the readings on either side of the missing pac
 The **stage** is `open` until `END` arrives, and then `incomplete` or `complete`. After one conflict it's `disputed` for good. Nobody can lift that, and each of the flight's peaks is unknown. **A disputed flight's lower bound comes only from the packets that were kept.** Those may be the wrong ones, so the true peak could even be lower, and a refused packet's readings never count, however high they are.
 
 A disputed flight's status ends with `first_conflict=M was=S`, as in `disputed packets=2/2 readings=4 first_conflict=DATA:0 was=complete`. M is the first message that it refused as a conflict, as `DATA:sequence` or `END:count`. S is its stage just before that, and a flight that held nothing was `open`. No later message changes them. Both are `unknown` if the flight was disputed by an earlier version, which didn't keep them. Those versions can't open a data folder once it holds a first conflict.
+
+### Spells and the verdict
+
+`limit` and `release` are tensions, and `release` is at most `limit`. A **spell** is a run of the window's readings, as long as it can be, that are all above `release`, with no gap inside and at least one above `limit`. Equal isn't above. A new packet or a change of rate never ends a spell, nothing is interpolated, and no spell is split between pages.
+
+    spell first=T last=T exact peak=N at=T
+    spell first=T last=T unknown lower_bound=N at=T reason=R
+
+Those are the times of its first and last readings, and its highest reading, the earliest of any that tie. R is the first of these that applies, and if none does, the spell is exact:
+- `conflict`: the flight is disputed.
+- `missing`: a gap lies directly before or after it, even outside the window.
+- `window`: the window cuts it short, since the reading directly before or after it is also above `release`.
+
+`LOAD` gives the first of these that applies:
+
+| When | Answer |
+|-|-|
+| The flight is disputed | `unknown reason=conflict` |
+| The window has a spell and a gap | `exceeded min_spells=K min_seconds=D` |
+| It has a spell | `exceeded spells=K seconds=D` |
+| It has a gap | `unknown reason=missing` |
+| It has a reading | `within` |
+| Otherwise | `no_readings` |
+
+D is the sum of each spell's `last` minus `first`, so a spell of one reading adds nothing. K counts the spells, but two count as one unless a reading at or below `release` has arrived between them, since the missing packets could join them.
 
 ### Errors
 

@@ -35,6 +35,19 @@ fn check_first_version(socket: net.Socket) {
 
   expect_reply(socket, "PEAK whole", "OK PEAK whole 0 end exact peak=7 at=4000000000")
 
+  expect_reply(socket, "LOAD k 7 7", "OK LOAD k 7 7 0 end unknown reason=missing")
+  expect_reply(socket, "LOAD whole 7 7", "OK LOAD whole 7 7 0 end within")
+  expect_reply(
+    socket,
+    "SPELLS k 4 4",
+    """
+      OK SPELLS k 4 4 0 end incomplete
+      spell first=4000000000 last=4000000000 {unknown}
+      gap packets=1..1 after=4000000000 before=end
+      done
+      """,
+  )
+
   // An old flight that's only disputed now does name its conflict.
   expect_reply(socket, "END whole 0", "ERR END whole 0 conflict")
   expect_reply(
@@ -47,6 +60,16 @@ fn check_first_version(socket: net.Socket) {
 // It was sent `DATA a 0 0 1 100 120`, `DATA a 1 2 1 900 300`, `END a 2`, `DATA a 0 0 1 3 4`.
 fn check_old_dispute(socket: net.Socket) {
   expect_reply(socket, "PEAK a", "OK PEAK a 0 end unknown lower_bound=900 at=2 reason=conflict")
+  expect_reply(socket, "LOAD a 1000 900", "OK LOAD a 1000 900 0 end unknown reason=conflict")
+  expect_reply(
+    socket,
+    "SPELLS a 500 100",
+    """
+      OK SPELLS a 500 100 0 end disputed
+      spell first=1 last=3 unknown lower_bound=900 at=2 reason=conflict
+      done
+      """,
+  )
 
   status = "OK STATUS a disputed packets=2/2 readings=4 first_conflict=unknown was=unknown"
   expect_reply(socket, "STATUS a", status)

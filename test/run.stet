@@ -47,6 +47,24 @@ fn check_late_packet(socket: net.Socket) {
   expect_reply(socket, "STATUS kite", "OK STATUS kite complete packets=3600/3600 readings=3600000")
 }
 
+fn check_overloads(socket: net.Socket) {
+  expect_reply(
+    socket,
+    "SPELLS kite 3000 2000",
+    """
+      OK SPELLS kite 3000 2000 0 end complete
+      spell first=1800 last=1800.999 exact peak=9000.125 at=1800
+      spell first=2000 last=3599.999 exact peak=3599.125 at=3599
+      done
+      """,
+  )
+  expect_reply(
+    socket,
+    "LOAD kite 3000 2000",
+    "OK LOAD kite 3000 2000 0 end exceeded spells=2 seconds=1600.998",
+  )
+}
+
 fn check_last_minute(socket: net.Socket) {
   var from: Text = "3540", readings = 0
   loop {
@@ -102,6 +120,7 @@ fn main() {
 
   server = start_server(port)
   check_late_packet(socket)
+  check_overloads(socket)
   check_last_minute(socket)
   check_flood_of_queries(socket, connect(port))
   check_shutdown(server, socket, connect(port))
