@@ -54,6 +54,21 @@ pub fn answer(state: State, name: FlightName, query: Query) -> Text? {
     }
   }
 
+  // **Verdicts.** The reply is the verdict that's due. Whichever packets were lost, and whatever
+  // they held, it's true of the flight.
+  claim if state.is_valid() and query is :load(thresholds, window) and result is some(text) {
+    any verdict: Verdict {
+      text == verdict_text(verdict)
+        and text.starts_with("within") == (verdict is :within)
+        and verdict.is_due(state, name, thresholds, window)
+        and every sent: List<Packet> {
+          if packets.is_flight(sent) and state.holds_part_of(name, sent) {
+            verdict.is_true_of(sent, thresholds, window)
+          }
+        }
+    }
+  }
+
   flight = try state.flight(name)
   match query {
     :status => status(flight)

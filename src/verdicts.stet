@@ -1,9 +1,13 @@
 // Judges a whole window against the line's load limit.
-import ./packets { Reading, Time }
+part proofs/verdicts
+
+import ./charts { Chart }
+import ./gaps
+import ./packets { Packet, Reading, Tension, Time }
 import ./peaks { Doubt }
 import ./spells { Finder, Spell, Thresholds }
 import ./state { Flight, FlightName, State }
-import ./timeline { Cursor, Window }
+import ./timeline { Cursor, past_clock, Window }
 
 pub data Figures { spells: Size = 0, duration: Time = 0 }
 
@@ -21,19 +25,61 @@ pub fn judge(
   thresholds: Thresholds,
   window: Window,
 ) -> Verdict {
+  proved require flight == saved.summary(name)
+
+  claim if saved.is_in_order(name) { result.is_due(saved, name, thresholds, window) }
+  claim every sent: List<Packet> {
+    if saved.is_in_order(name) and packets.is_flight(sent) and saved.holds_part_of(name, sent) {
+      result.is_true_of(sent, thresholds, window)
+    }
+  } by {
+    verdict_is_true(result, saved, name, thresholds, window, sent)
+  }
+
   if flight.is_disputed { return :unknown(:conflict) }
 
+  spec chart = charts.seen(saved, name)
   span = saved.span_around(name, window)
   var tally = Tally { finder: Finder { thresholds, window } }, cursor = Cursor {}
   for row in saved.packets_in(name, span) {
+    invariant tally.finder.thresholds == thresholds and tally.finder.window == window
+    invariant if saved.is_in_order(name) {
+      gaps.is_walking(saved, name, span, cursor, _rest.rows_left())
+    }
+
+    invariant if saved.is_in_order(name) { tally.is_at(chart, cursor.first_time()) }
+
+    key = row.key()
     packet = row.value()
+    prove key.0 == name and saved.has_row(key, packet)
+    prove if saved.is_in_order(name) { gaps.is_next(saved, name, cursor, packet, window) }
+    proof {
+      if saved.is_in_order(name) {
+        counts_up_to_packet(saved, name, thresholds, window, cursor, packet)
+      }
+    }
+
     if cursor.gap_before(packet, window) is not none { tally.add_gap() }
     for index in 0..packet.samples.size {
+      invariant tally.finder.thresholds == thresholds and tally.finder.window == window
+      invariant if saved.is_in_order(name) { tally.is_at(chart, charts.time_past(packet, index)) }
+
+      proof {
+        if saved.is_in_order(name) {
+          counts_reading(saved, name, thresholds, window, packet, index)
+        }
+      }
+
       reading = packet.reading(index)
       if window.has(reading.time) { tally.add(reading) }
     }
 
     cursor = Cursor.past(packet)
+  }
+
+  prove if saved.is_in_order(name) { gaps.is_finished(saved, name, cursor, window) }
+  proof {
+    if saved.is_in_order(name) { counts_up_to_end(saved, name, thresholds, window, cursor) }
   }
 
   if cursor.gap_at_end(flight.total, window) is not none { tally.add_gap() }
@@ -52,6 +98,13 @@ type Tally {
 }
 
 fn Tally.add(edit self, reading: Reading) {
+  claim @finder.thresholds == old @finder.thresholds and @finder.window == old @finder.window
+  claim every count: Count {
+    if (old self).matches(count) and @finder.window.has(reading.time) {
+      @matches(count.after_reading(reading.time, reading.tension, @finder.thresholds))
+    }
+  }
+
   @has_reading = true
   if reading.tension <= @finder.thresholds.release {
     @is_released = true
@@ -82,4 +135,106 @@ fn Tally.finish(edit self) -> Verdict {
 
   if @has_gap { return :unknown(:missing) }
   if @has_reading { :within } else { :no_readings }
+}
+
+// ## Terms for claims
+
+// Whether this is the verdict that README.md's table gives, for what has arrived.
+pub spec fn Verdict.is_due(
+  self,
+  saved: State,
+  name: Text,
+  thresholds: Thresholds,
+  window: Window,
+) -> Bool {
+  count = count_of(charts.seen(saved, name), thresholds, window)
+  if saved.is_disputed(name) { return self is :unknown(:conflict) }
+  if count.spells > 0 and count.has_gap {
+    return self is :exceeded_at_least(figures) and count.has_figures(figures)
+  }
+
+  if count.spells > 0 {
+    return self is :exceeded(figures) and count.has_figures(figures)
+  }
+
+  if count.has_gap { return self is :unknown(:missing) }
+  if count.has_reading { self is :within } else { self is :no_readings }
+}
+
+// `sent` is everything that the sensor sent, including the packets that never arrived.
+pub spec fn Verdict.is_true_of(
+  self,
+  sent: [Packet],
+  thresholds: Thresholds,
+  window: Window,
+) -> Bool {
+  real = count_of(charts.flown(sent), thresholds, window)
+  match self {
+    :unknown(_) => true
+    :exceeded_at_least(figures) =>
+      figures.spells <= real.spells and figures.duration <= real.duration
+    :exceeded(figures) => real.has_figures(figures)
+    :no_readings => not real.has_reading
+    :within => every packet in sent {
+      every i in 0..packet.samples.size {
+        if window.from <= packet.true_time(i) <= window.to { packet.samples[i] <= thresholds.limit }
+      }
+    }
+  }
+}
+
+// Readings that are all above the release. They're a spell if one is above the limit.
+spec data Run { first: Int, last: Int, is_spell: Bool }
+
+// What a window holds up to some instant. A run is counted once it's closed.
+spec data Count {
+  spells: Int = 0,
+  duration: Int = 0,
+  run: Run? = none,
+  may_join: Bool = false,  // whether a spell has been counted since the last release
+  has_reading: Bool = false,
+  has_gap: Bool = false,
+}
+
+spec fn count_of(chart: Chart, thresholds: Thresholds, window: Window) -> Count {
+  count_until(chart, thresholds, window, past_clock + 1).closed()
+}
+
+spec fn count_until(chart: Chart, thresholds: Thresholds, window: Window, until: Int) -> Count {
+  opaque
+
+  if until <= 0 { return Count {} }
+  time = until - 1
+  earlier = count_until(chart, thresholds, window, time)
+  if not window.from <= time <= window.last_time() { return earlier }
+  match chart.at(time) {
+    :reading(tension) => earlier.after_reading(time, tension, thresholds)
+    :missing => earlier.after_gap()
+    :blank => earlier
+  }
+}
+
+spec fn Count.after_reading(self, time: Int, tension: Tension, thresholds: Thresholds) -> Count {
+  if tension <= thresholds.release {
+    return Count { ..@closed(), may_join: false, has_reading: true }
+  }
+
+  run = @run else Run { first: time, last: time, is_spell: false }
+  is_spell = run.is_spell or tension > thresholds.limit
+  Count { ..self, run: Run { first: run.first, last: time, is_spell }, has_reading: true }
+}
+
+spec fn Count.after_gap(self) -> Count { Count { ..@closed(), has_gap: true } }
+
+spec fn Count.closed(self) -> Count {
+  if @run is some(run) and run.is_spell {
+    spells = if @may_join { @spells } else { @spells + 1 }
+    Count { ..self, spells, duration: @duration + run.last - run.first, run: none, may_join: true }
+  } else {
+    Count { ..self, run: none }
+  }
+}
+
+spec fn Count.has_figures(self, figures: Figures) -> Bool {
+  figures.spells == @spells and figures.duration == @duration
 }
