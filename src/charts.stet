@@ -3,7 +3,7 @@
 import ./gaps
 import ./packets { Packet, PacketCount, Sequence, Tension }
 import ./state { State }
-import ./timeline { Cursor, Instant, past_clock }
+import ./timeline { Cursor, Gap, Instant, past_clock, whole_flight }
 
 // An instant is `missing` if a missing packet could have a reading then.
 pub spec type Mark = reading(Tension) | missing | blank
@@ -20,6 +20,28 @@ pub spec fn Chart.at(self, time: Int) -> Mark {
 
 pub spec fn Chart.is_all(self, mark: Mark, from: Int, until: Int) -> Bool {
   every time in from..until { @at(time) == mark }
+}
+
+// The time of the reading or gap that's directly before this time, or else -1.
+pub spec fn Chart.previous(self, time: Int) -> Int {
+  opaque
+
+  claim if time >= 0 { -1 <= result < time and @is_all(:blank, result + 1, time) }
+  claim result == -1 or @at(result) is not :blank
+
+  if time <= 0 { return -1 }
+  if @at(time - 1) is :blank { @previous(time - 1) } else { time - 1 }
+}
+
+// The same for the one directly after it, or else a time that's off the chart.
+pub spec fn Chart.next(self, time: Int) -> Int {
+  opaque
+
+  decreases past_clock - time
+  claim result > time and @is_all(:blank, time + 1, result)
+  claim result > past_clock or @at(result) is not :blank
+
+  if time < past_clock and @at(time + 1) is :blank { @next(time + 1) } else { time + 1 }
 }
 
 // What the server knows of a flight.
@@ -223,4 +245,13 @@ pub proof fn sees_end(saved: State, name: Text, cursor: Cursor) {
 pub spec fn mark_at_end(total: PacketCount?, cursor: Cursor, time: Int) -> Mark {
   may_follow = if total is some(count) { cursor.next < count } else { time < past_clock }
   if may_follow { :missing } else { :blank }
+}
+
+pub proof fn sees_gap(saved: State, name: Text, gap: Gap) {
+  require saved.is_in_order(name), gaps.is_gap(saved, name, gap), gap.reaches(whole_flight)
+
+  claim seen(saved, name).at(gap.first_time()) is :missing
+
+  seen_has(saved, name, gap.first_time())
+  prove gaps.could_be_at(saved, name, gap.first, gap.first_time())
 }

@@ -1,7 +1,10 @@
 // Finds the spells in which the line was overloaded.
+part proofs/spells
+
+import ./charts { Chart }
 import ./packets { Reading, Tension, Time }
 import ./peaks { Doubt, Peak }
-import ./timeline { Window }
+import ./timeline { past_clock, whole_flight, Window }
 
 // A spell has a reading above `limit`, and lasts while the readings stay above `release`.
 pub data Thresholds { limit: Tension, release: Tension } where release <= limit
@@ -47,4 +50,49 @@ table graver(a: Doubt?, b: Doubt?) -> Doubt? {
   some(:missing) | _    => :missing
   _              | none => a
   _              | _    => b
+}
+
+// ## Terms for claims
+
+// A window of a flight, with the thresholds that it's judged by.
+pub spec data View { chart: Chart, thresholds: Thresholds, window: Window }
+
+// Whether these are a spell's ends and its highest reading, whatever its doubt.
+pub spec fn View.has_spell(self, spell: Spell) -> Bool {
+  @begins_run(spell)
+    and not @is_in_run(@chart.next(spell.last))
+    and spell.highest.tension > @thresholds.limit
+}
+
+// The doubt about a spell of a flight that isn't disputed.
+pub spec fn View.doubt_about(self, spell: Spell) -> Doubt? {
+  before = @chart.previous(spell.first)
+  after = @chart.next(spell.last)
+  if @chart.at(before) is :missing or @chart.at(after) is :missing { return :missing }
+  if @is_above_release(before) or @is_above_release(after) { :window } else { none }
+}
+
+// Whether these are a run's readings from its first on, with the earliest of the highest.
+spec fn View.begins_run(self, run: Spell) -> Bool {
+  @is_in_run(run.first)
+    and @is_in_run(run.last)
+    and not @is_in_run(@chart.previous(run.first))
+    and run.first <= run.highest.time <= run.last
+    and @chart.at(run.highest.time) == :reading(run.highest.tension)
+    and every time in run.first..=run.last {
+      match @chart.at(time) {
+        :reading(tension) => @thresholds.release < tension <= run.highest.tension
+          and if time < run.highest.time { tension < run.highest.tension }
+        :missing => false
+        :blank => true
+      }
+    }
+}
+
+spec fn View.is_in_run(self, time: Int) -> Bool {
+  @window.from <= time <= @window.to and @is_above_release(time)
+}
+
+spec fn View.is_above_release(self, time: Int) -> Bool {
+  @chart.at(time) is :reading(tension) and tension > @thresholds.release
 }

@@ -1,0 +1,176 @@
+// Why a finder returns each of a window's spells, and nothing else.
+part of spells
+
+// Whether the finder has taken in what the chart has before `time`. It needn't know what came
+// before the last reading that's ahead of the window.
+pub spec fn Finder.is_at(self, view: View, time: Int) -> Bool {
+  opaque
+
+  latest = view.chart.previous(time)
+  @thresholds == view.thresholds and @window == view.window and time >= 0 and match @run {
+    some(run) => view.begins_run(run)
+      and run.last == latest
+      and run.doubt == view.doubt_from(view.chart.previous(run.first))
+    none => not view.is_in_run(latest)
+      and (@doubt_before == view.doubt_from(latest) or time <= view.chart.previous(@window.from))
+  }
+}
+
+spec fn View.doubt_from(self, time: Int) -> Doubt? {
+  if @chart.at(time) is :missing { return :missing }
+  if @is_above_release(time) { :window } else { none }
+}
+
+// A finder that's at `time` has returned every spell that begins before this.
+pub spec fn Finder.done_until(self, time: Int) -> Int {
+  if @run is some(run) { run.first } else { time }
+}
+
+// Whether `found` is the only spell that begins from one time until another.
+pub spec fn View.has_only(self, found: Spell?, from: Int, until: Int) -> Bool {
+  from <= until
+    and (every time in from..until { @chart.at(time) is not :missing })
+    and (if found is some(spell) {
+      @has_spell(spell)
+        and spell.doubt == @doubt_about(spell)
+        and from <= spell.first
+        and spell.last < until
+    })
+    and every other: Spell {
+      if @has_spell(other) and from <= other.first < until {
+        found is some(spell) and Spell { ..other, doubt: spell.doubt } == spell
+      }
+    }
+}
+
+pub proof fn finder_begins(view: View, time: Int) {
+  require time == 0 or (0 <= time < view.window.from and view.chart.at(time) is :reading(_))
+
+  claim Finder { thresholds: view.thresholds, window: view.window }.is_at(view, time)
+}
+
+pub proof fn finder_passes_blank(finder: Finder, view: View, from: Int, until: Int) {
+  require finder.is_at(view, from), from <= until, view.chart.is_all(:blank, from, until)
+
+  claim finder.is_at(view, until)
+  claim view.has_only(none, finder.done_until(from), finder.done_until(until))
+
+  prove view.chart.previous(until) == view.chart.previous(from)
+}
+
+// Whether `end_run` would leave `before` like this, and return `ended`.
+pub spec fn Finder.has_ended(self, before: Finder, doubt: Doubt?, ended: Spell?) -> Bool {
+  self == Finder { ..before, run: none, doubt_before: doubt }
+    and if before.run is some(run) and run.highest.tension > @thresholds.limit {
+      ended == Spell { ..run, doubt: graver(run.doubt, doubt) }
+    } else {
+      ended is none
+    }
+}
+
+// The run ends, since what comes next, at `next`, can't be part of it.
+proof fn run_ends(before: Finder, after: Finder, ended: Spell?, view: View, next: Int) {
+  require before.is_at(view, next), not view.is_in_run(next)
+  require next > past_clock or view.chart.at(next) is not :blank
+  require after.has_ended(before, view.doubt_from(next), ended)
+
+  claim view.has_only(ended, before.done_until(next), next)
+
+  if before.run is some(run) {
+    prove view.chart.next(run.last) == next
+      or (next > past_clock and view.chart.next(run.last) > past_clock)
+    prove every other: Spell {
+      if view.has_spell(other) and run.first <= other.first < next {
+        Spell { ..other, doubt: run.doubt } == run
+      }
+    } by {
+      prove other.first == run.first
+      prove other.last == run.last
+    }
+  }
+}
+
+pub proof fn finder_passes_gap(
+  before: Finder,
+  after: Finder,
+  ended: Spell?,
+  view: View,
+  from: Int,
+  until: Int,
+) {
+  require before.is_at(view, from), from < until, view.chart.is_all(:missing, from, until)
+  require after.has_ended(before, :missing, ended)
+
+  claim after.is_at(view, until)
+  claim view.has_only(ended, before.done_until(from), from)
+
+  run_ends(before, after, ended, view, from)
+  prove view.chart.at(until - 1) is :missing
+}
+
+pub proof fn finder_finishes(before: Finder, after: Finder, ended: Spell?, view: View, time: Int) {
+  require before.is_at(view, time),
+    time <= past_clock,
+    view.chart.is_all(:blank, time, past_clock + 1)
+  require after.has_ended(before, none, ended)
+
+  claim view.has_only(ended, before.done_until(time), time)
+
+  finder_passes_blank(before, view, time, past_clock + 1)
+  run_ends(before, after, ended, view, past_clock + 1)
+}
+
+pub proof fn finder_leaves_window(finder: Finder, view: View, time: Int) {
+  require finder.is_at(view, time + 1), time > view.window.to, view.chart.at(time) is :reading(_)
+
+  claim finder.run is none
+}
+
+// Whether `add` would leave `before` like this, and return `ended`.
+pub spec fn Finder.has_added(self, before: Finder, reading: Reading, ended: Spell?) -> Bool {
+  var finder = before
+  returned = finder.add(reading)
+  finder == self and returned == ended
+}
+
+pub proof fn finder_passes_reading(
+  before: Finder,
+  after: Finder,
+  ended: Spell?,
+  view: View,
+  reading: Reading,
+) {
+  spec time = reading.time
+
+  require before.is_at(view, time), view.chart.at(time) == :reading(reading.tension)
+  require after.has_added(before, reading, ended)
+
+  claim after.is_at(view, time + 1)
+  claim view.has_only(ended, before.done_until(time), after.done_until(time + 1))
+
+  prove view.chart.previous(time + 1) == time
+  if not view.is_in_run(time) { run_ends(before, after, ended, view, time) }
+}
+
+// Whatever fills the gaps, a spell that's in no doubt stays as it is, and no window cuts it.
+pub proof fn sure_spell_is_whole(spell: Spell, view: View, whole: Chart) {
+  require view.has_spell(spell), view.doubt_about(spell) is none, view.chart.is_part_of(whole)
+
+  claim View { chart: whole, thresholds: view.thresholds, window: whole_flight }.has_spell(spell)
+
+  prove whole.previous(spell.first) == view.chart.previous(spell.first)
+  prove whole.at(whole.next(spell.last)) == view.chart.at(view.chart.next(spell.last))
+}
+
+// A window that begins with one of this window's spells or gaps has the same spells from there on.
+pub proof fn later_window_agrees(spell: Spell, view: View, from: Time) {
+  require view.window.from < from <= view.window.to
+  require view.chart.at(from) is :missing or not view.is_in_run(view.chart.previous(from))
+
+  claim View { ..view, window: Window { from, to: view.window.to } }.has_spell(spell)
+    == (view.has_spell(spell) and spell.first >= from)
+
+  prove if view.chart.previous(spell.first) < from <= spell.first {
+    view.chart.previous(spell.first) == view.chart.previous(from)
+  }
+}
