@@ -1,18 +1,22 @@
 // Lists a window's gaps, and its readings or its spells if they're wanted, in order of time.
-part proofs/listings
+part proofs/listings, proofs/spell_listings
 
+import ./charts
 import ./gaps
-import ./packets { Packet, PacketCount, Sequence }
+import ./packets { Packet, Sequence }
 import ./pages { Line, Page }
 import ./peaks
-import ./spells { Finder, Spell, Thresholds }
+import ./spells { Finder, Spell, Thresholds, View }
 import ./state { Flight, FlightName, State }
 import ./timeline { Cursor, Gap, whole_flight, Window }
 
-pub data Listing { window: Window, with_readings: Bool }
+// What's listed among the gaps.
+pub type Content = nothing | readings | spells(Thresholds)
 
-pub fn first_page(saved: State, name: FlightName, total: PacketCount?, listing: Listing) -> Page {
-  proved require total == saved.total(name)
+pub data Listing { window: Window, content: Content }
+
+pub fn first_page(saved: State, name: FlightName, flight: Flight, listing: Listing) -> Page {
+  proved require flight == saved.summary(name)
 
   // **Listings.** Up to where the next page begins, it has each reading and gap once, in order, and
   // nothing else.
@@ -21,6 +25,10 @@ pub fn first_page(saved: State, name: FlightName, total: PacketCount?, listing: 
   }
 
   window = listing.window
+  if listing.content is :spells(thresholds) {
+    return first_page_of_spells(saved, name, flight, thresholds, window)
+  }
+
   span = saved.span_around(name, window)
   var page = Page(pages.max_body_size), cursor = Cursor {}
   for row in saved.packets_in(name, span) {
@@ -52,7 +60,7 @@ pub fn first_page(saved: State, name: FlightName, total: PacketCount?, listing: 
 
   prove if saved.is_in_order(name) { gaps.is_finished(saved, name, cursor, window) }
   spec before = page
-  if cursor.gap_at_end(total, window) is some(gap) { page.add(:gap(gap)) }
+  if cursor.gap_at_end(flight.total, window) is some(gap) { page.add(:gap(gap)) }
   proof {
     if saved.is_in_order(name) { reaches_end(before, page, cursor, saved, name, listing) }
   }
@@ -67,6 +75,8 @@ fn add_readings(
   saved: ProofOnly<State>,
   name: ProofOnly<FlightName>,
 ) {
+  proved require listing.content is not :spells(_)
+
   spec was_right = saved.is_in_order(name)
     and saved.packet(name, packet.sequence) == packet
     and is_right_until(old page, packet.start, saved, name, listing)
@@ -74,7 +84,7 @@ fn add_readings(
     is_right_until(page, packet.true_end() + 1, saved, name, listing)
   }
 
-  if not listing.with_readings { return }
+  if listing.content is :nothing { return }
   for index in 0..packet.samples.size {
     // The page is right as far as the reading before this one.
     invariant if was_right and index > 0 {
@@ -95,36 +105,78 @@ fn add_readings(
 }
 
 // A spell is listed only once it has ended, so no page has part of one.
-pub fn first_page_of_spells(
+fn first_page_of_spells(
   saved: State,
   name: FlightName,
   flight: Flight,
   thresholds: Thresholds,
   window: Window,
 ) -> Page {
-  span = saved.span_around(name, window.with_lead_in())
+  proved require flight == saved.summary(name)
+
+  spec walk = SpellWalk { saved, name, thresholds, window }
+  claim if saved.is_in_order(name) {
+    is_right_until(result, timeline.past_clock + 1, saved, name, walk.listing())
+  }
+
+  wider = window.with_lead_in()
+  span = saved.span_around(name, wider)
   var page = Page(pages.max_spells_body_size), cursor = Cursor {}
   var finder = Finder { thresholds, window }
+  proof walk.begins(page)
   for row in saved.packets_in(name, span) {
+    invariant if saved.is_in_order(name) {
+      gaps.is_walking(saved, name, span, cursor, _rest.rows_left())
+    }
+
+    invariant if saved.is_in_order(name) { walk.is_at(page, finder, cursor.first_time()) }
+
+    key = row.key()
     packet = row.value()
+    prove key.0 == name and saved.has_row(key, packet)
+    prove if saved.is_in_order(name) { gaps.is_next(saved, name, cursor, packet, wider) }
 
     // Even a gap that's outside the window puts the spell beside it in doubt.
+    spec before = (page, finder)
     if cursor.gap_before(packet, whole_flight) is not none {
       add_spell(edit page, finder.end_run(:missing), flight)
     }
 
+    spec between = page
     if cursor.gap_before(packet, window) is some(gap) { page.add(:gap(gap)) }
+    proof {
+      if saved.is_in_order(name) {
+        walk.reaches_packet(before, between, (page, finder), cursor, packet)
+      }
+    }
+
     for index in 0..packet.samples.size {
+      invariant if saved.is_in_order(name) {
+        walk.is_at(page, finder, charts.time_past(packet, index))
+      }
+
+      spec earlier = (page, finder)
       add_spell(edit page, finder.add(packet.reading(index)), flight)
+      proof {
+        if saved.is_in_order(name) { walk.passes_reading(earlier, (page, finder), packet, index) }
+      }
     }
 
     if page.is_full() { return page }
     cursor = Cursor.past(packet)
   }
 
+  prove if saved.is_in_order(name) { gaps.is_finished(saved, name, cursor, window) }
+  spec before = (page, finder)
   ends_in_gap = cursor.gap_at_end(flight.total, whole_flight) is not none
   add_spell(edit page, finder.end_run(if ends_in_gap { :missing } else { none }), flight)
+
+  spec between = page
   if cursor.gap_at_end(flight.total, window) is some(gap) { page.add(:gap(gap)) }
+  proof {
+    if saved.is_in_order(name) { walk.reaches_end(before, between, page, cursor) }
+  }
+
   page
 }
 
@@ -138,18 +190,26 @@ fn add_spell(edit page: Page, ended: Spell?, flight: Flight) {
 // Whether the line belongs in the listing.
 pub spec fn is_due(line: Line, saved: State, name: Text, listing: Listing) -> Bool {
   match line {
-    :reading(reading) => listing.with_readings and any number: Sequence {
+    :reading(reading) => listing.content is :readings and any number: Sequence {
       saved.packet(name, number) is some(packet)
         and peaks.was_taken(reading, packet, listing.window)
     }
     :gap(gap) => gaps.is_gap(saved, name, gap) and gap.reaches(listing.window)
-    :spell(_) => false
+    :spell(spell) => listing.view(saved, name) is some(view)
+      and view.has_spell(spell)
+      and spell.doubt == if saved.is_disputed(name) { :conflict } else { view.doubt_about(spell) }
   }
 }
 
+// Returns none unless it's a listing of spells.
+spec fn Listing.view(self, saved: State, name: Text) -> View? {
+  :spells(thresholds) = @content else return none
+  View { chart: charts.seen(saved, name), thresholds, window: @window }
+}
+
 // Whether the page has just the lines that are due before `limit`, or before its `next` if it's
-// full. No line runs on past that, and a next page begins later than this one and within the
-// window.
+// full. No line runs on past that, and a next page begins with a line that's due, later than this
+// one and within the window.
 pub spec fn is_right_until(
   page: Page,
   limit: Int,
@@ -168,7 +228,11 @@ pub spec fn is_right_until(
     and (every i in 0..lines.size {
       every j in 0..i { lines[j].last_time() < lines[i].first_time() }
     })
-    and if page.next is some(time) { listing.window.from < time <= listing.window.to }
+    and if page.next is some(time) {
+      listing.window.from < time <= listing.window.to and any line: Line {
+        is_due(line, saved, name, listing) and line.first_time() == time
+      }
+    }
 }
 
 // **Paging.** Each line of a listing is either on its first page, or in the listing that's asked
@@ -185,4 +249,30 @@ pub proof fn pages_join(page: Page, line: Line, saved: State, name: Text, listin
 
   claim is_due(line, saved, name, listing) == (is_here or is_later)
   claim not (is_here and is_later)
+
+  if page.next is some(from) and line is :spell(spell) {
+    next_page_agrees(spell, from, saved, name, listing)
+  }
+}
+
+// **An exact spell is a whole spell of the real flight,** whatever the missing packets held.
+pub proof fn exact_spell_is_real(
+  spell: Spell,
+  saved: State,
+  name: Text,
+  thresholds: Thresholds,
+  window: Window,
+  sent: [Packet],
+) {
+  require saved.is_in_order(name), packets.is_flight(sent), saved.holds_part_of(name, sent)
+  require is_due(:spell(spell), saved, name, Listing { window, content: :spells(thresholds) })
+
+  spec real = View { chart: charts.flown(sent), thresholds, window: whole_flight }
+  claim if spell.peak() is :exact(peak) { real.has_spell(spell) and peak == spell.highest }
+
+  if spell.doubt is none {
+    charts.seen_is_part_of_flown(saved, name, sent)
+    view = View { chart: charts.seen(saved, name), thresholds, window }
+    spells.sure_spell_is_whole(spell, view, real.chart)
+  }
 }

@@ -44,13 +44,10 @@ pub fn answer(state: State, name: FlightName, query: Query) -> Text? {
   }
 
   // A listing's reply is the right page of the window that was asked for.
-  claim if state.is_valid() and query is :record(window) | :gaps(window) and result is some(text) {
+  claim if state.is_valid() and listing_for(query) is some(listing) and result is some(text) {
     any page: Page {
       text == page_text(state.summary(name), page)
-        and listings.is_right_until(page, timeline.past_clock + 1, state, name, Listing {
-          window,
-          with_readings: query is :record(_),
-        })
+        and listings.is_right_until(page, timeline.past_clock + 1, state, name, listing)
     }
   }
 
@@ -74,11 +71,13 @@ pub fn answer(state: State, name: FlightName, query: Query) -> Text? {
     :status => status(flight)
     :peak(window) => peak_text(find_peak(state, name, flight, window))
     :record(window) | :gaps(window) => {
-      listing = Listing { window, with_readings: query is :record(_) }
-      page_text(flight, listings.first_page(state, name, flight.total, listing))
+      listing = Listing { window, content: if query is :record(_) { :readings } else { :nothing } }
+      page_text(flight, listings.first_page(state, name, flight, listing))
     }
-    :spells(thresholds, window) =>
-      page_text(flight, listings.first_page_of_spells(state, name, flight, thresholds, window))
+    :spells(thresholds, window) => {
+      listing = Listing { window, content: :spells(thresholds) }
+      page_text(flight, listings.first_page(state, name, flight, listing))
+    }
     :load(thresholds, window) =>
       verdict_text(verdicts.judge(state, name, flight, thresholds, window))
   }
@@ -177,6 +176,15 @@ fn verdict_text(verdict: Verdict) -> Text {
 fn page_text(flight: Flight, page: Page) -> Text { "{stage(flight)}\n{page.text()}" }
 
 // ## Terms for claims
+
+spec fn listing_for(query: Query) -> Listing? {
+  match query {
+    :record(window) => Listing { window, content: :readings }
+    :gaps(window) => Listing { window, content: :nothing }
+    :spells(thresholds, window) => Listing { window, content: :spells(thresholds) }
+    :status | :peak(_) | :load(_, _) => none
+  }
+}
 
 // Whether this is the highest reading in the window, of the saved packets below `limit`.
 spec fn is_highest(

@@ -57,6 +57,10 @@ proof fn reaches_packet(
 
   claim is_right_until(after, packet.start, saved, name, listing)
 
+  if listing.content is :spells(_) and listing.window.from < packet.start {
+    charts.sees_between(saved, name, cursor, packet)
+  }
+
   gaps.finds_gap_before(saved, name, cursor, packet, listing.window)
   line: Line? = if cursor.gap_before(packet, listing.window) is some(gap) {
     :gap(gap)
@@ -85,6 +89,10 @@ proof fn reaches_end(
 
   claim is_right_until(after, timeline.past_clock + 1, saved, name, listing)
 
+  if listing.content is :spells(_) and cursor.first_time() <= listing.window.to {
+    charts.sees_end(saved, name, cursor)
+  }
+
   gaps.finds_gap_at_end(saved, name, cursor, listing.window)
   line: Line? = if cursor.gap_at_end(saved.total(name), listing.window) is some(gap) {
     :gap(gap)
@@ -97,11 +105,12 @@ proof fn reaches_end(
 
 proof fn only_readings_within(packet: Packet, saved: State, name: Text, listing: Listing) {
   require saved.is_in_order(name), saved.packet(name, packet.sequence) == packet
+  require listing.content is not :spells(_)
 
   claim every line: Line {
     if is_due(line, saved, name, listing)
         and packet.start <= line.first_time() <= packet.true_end() {
-      listing.with_readings
+      listing.content is :readings
         and line is :reading(reading)
         and peaks.was_taken(reading, packet, listing.window)
     }
@@ -117,7 +126,7 @@ proof fn passes_reading(
   name: Text,
   listing: Listing,
 ) {
-  require 0 <= index < packet.samples.size, listing.with_readings
+  require 0 <= index < packet.samples.size, listing.content is :readings
   require saved.is_in_order(name), saved.packet(name, packet.sequence) == packet
 
   spec from = if index == 0 { packet.start } else { packet.true_time(index - 1) + 1 }

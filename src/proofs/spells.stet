@@ -43,10 +43,22 @@ pub spec fn View.has_only(self, found: Spell?, from: Int, until: Int) -> Bool {
     }
 }
 
-pub proof fn finder_begins(view: View, time: Int) {
-  require time == 0 or (0 <= time < view.window.from and view.chart.at(time) is :reading(_))
+pub proof fn finder_begins(view: View) {
+  claim Finder { thresholds: view.thresholds, window: view.window }.is_at(view, 0)
+}
 
-  claim Finder { thresholds: view.thresholds, window: view.window }.is_at(view, time)
+// A walk takes the packets that it skips for a gap, which is forgotten before the window begins.
+pub proof fn finder_skips_ahead(
+  before: Finder,
+  after: Finder,
+  ended: Spell?,
+  view: View,
+  time: Time,
+) {
+  require before.is_at(view, 0), before.after_ending(:missing) == (after, ended)
+  require time < view.window.from, view.chart.at(time) is :reading(_)
+
+  claim before.run is none and after.is_at(view, time)
 }
 
 pub proof fn finder_passes_blank(finder: Finder, view: View, from: Int, until: Int) {
@@ -58,21 +70,24 @@ pub proof fn finder_passes_blank(finder: Finder, view: View, from: Int, until: I
   prove view.chart.previous(until) == view.chart.previous(from)
 }
 
-// Whether `end_run` would leave `before` like this, and return `ended`.
-pub spec fn Finder.has_ended(self, before: Finder, doubt: Doubt?, ended: Spell?) -> Bool {
-  self == Finder { ..before, run: none, doubt_before: doubt }
-    and if before.run is some(run) and run.highest.tension > @thresholds.limit {
-      ended == Spell { ..run, doubt: graver(run.doubt, doubt) }
-    } else {
-      ended is none
-    }
+// These two return what a call leaves of the finder, and its result.
+pub spec fn Finder.after_ending(self, doubt: Doubt?) -> (Finder, Spell?) {
+  var finder = self
+  ended = finder.end_run(doubt)
+  (finder, ended)
+}
+
+pub spec fn Finder.after_adding(self, reading: Reading) -> (Finder, Spell?) {
+  var finder = self
+  ended = finder.add(reading)
+  (finder, ended)
 }
 
 // The run ends, since what comes next, at `next`, can't be part of it.
 proof fn run_ends(before: Finder, after: Finder, ended: Spell?, view: View, next: Int) {
   require before.is_at(view, next), not view.is_in_run(next)
   require next > past_clock or view.chart.at(next) is not :blank
-  require after.has_ended(before, view.doubt_from(next), ended)
+  require before.after_ending(view.doubt_from(next)) == (after, ended)
 
   claim view.has_only(ended, before.done_until(next), next)
 
@@ -99,7 +114,7 @@ pub proof fn finder_passes_gap(
   until: Int,
 ) {
   require before.is_at(view, from), from < until, view.chart.is_all(:missing, from, until)
-  require after.has_ended(before, :missing, ended)
+  require before.after_ending(:missing) == (after, ended)
 
   claim after.is_at(view, until)
   claim view.has_only(ended, before.done_until(from), from)
@@ -112,7 +127,7 @@ pub proof fn finder_finishes(before: Finder, after: Finder, ended: Spell?, view:
   require before.is_at(view, time),
     time <= past_clock,
     view.chart.is_all(:blank, time, past_clock + 1)
-  require after.has_ended(before, none, ended)
+  require before.after_ending(none) == (after, ended)
 
   claim view.has_only(ended, before.done_until(time), time)
 
@@ -126,13 +141,6 @@ pub proof fn finder_leaves_window(finder: Finder, view: View, time: Int) {
   claim finder.run is none
 }
 
-// Whether `add` would leave `before` like this, and return `ended`.
-pub spec fn Finder.has_added(self, before: Finder, reading: Reading, ended: Spell?) -> Bool {
-  var finder = before
-  returned = finder.add(reading)
-  finder == self and returned == ended
-}
-
 pub proof fn finder_passes_reading(
   before: Finder,
   after: Finder,
@@ -143,7 +151,7 @@ pub proof fn finder_passes_reading(
   spec time = reading.time
 
   require before.is_at(view, time), view.chart.at(time) == :reading(reading.tension)
-  require after.has_added(before, reading, ended)
+  require before.after_adding(reading) == (after, ended)
 
   claim after.is_at(view, time + 1)
   claim view.has_only(ended, before.done_until(time), after.done_until(time + 1))
