@@ -112,21 +112,11 @@ proof fn seen_has(saved: State, name: Text, time: Instant) {
   claim seen(saved, name).at(time) == seen_at(saved, name, time)
 }
 
-proof fn flown_has(sent: [Packet], time: Instant) {
-  claim flown(sent).at(time) == flown_at(sent, time)
-}
-
 proof fn marks_reading(packet: Packet, index: Int) {
   require 0 <= index < packet.samples.size
 
   claim covers(packet, packet.true_time(index))
   claim mark_in(packet, packet.true_time(index)) == :reading(packet.samples[index])
-}
-
-proof fn marks_nothing_between(packet: Packet, index: Int, time: Int) {
-  require packet.true_time(index - 1) < time < packet.true_time(index)
-
-  claim mark_in(packet, time) is :blank
 }
 
 proof fn seen_in_packet(saved: State, name: Text, packet: Packet, time: Instant) {
@@ -136,15 +126,6 @@ proof fn seen_in_packet(saved: State, name: Text, packet: Packet, time: Instant)
   claim seen(saved, name).at(time) == mark_in(packet, time)
 
   seen_has(saved, name, time)
-  prove packet_at(saved, name, time, packets.max_packets) == packet
-}
-
-proof fn flown_in_packet(sent: [Packet], number: Int, time: Instant) {
-  require packets.is_flight(sent), 0 <= number < sent.size, covers(sent[number], time)
-
-  claim flown(sent).at(time) == mark_in(sent[number], time)
-
-  flown_has(sent, time)
 }
 
 pub proof fn flown_has_reading(sent: [Packet], number: Int, index: Int) {
@@ -153,7 +134,6 @@ pub proof fn flown_has_reading(sent: [Packet], number: Int, index: Int) {
   claim flown(sent).at(sent[number].true_time(index)) == :reading(sent[number].samples[index])
 
   marks_reading(sent[number], index)
-  flown_in_packet(sent, number, sent[number].true_time(index))
 }
 
 // Whether `whole` is this chart with its gaps filled in.
@@ -173,11 +153,8 @@ pub proof fn seen_is_part_of_flown(saved: State, name: Text, sent: [Packet]) {
       and (seen(saved, name).at(time) is :missing
         or seen(saved, name).at(time) == flown(sent).at(time))
   } by {
-    seen_has(saved, name, time)
-    flown_has(sent, time)
-    if packet_at(saved, name, time, packets.max_packets) is some(packet) {
-      flown_in_packet(sent, packet.sequence, time)
-    } else if sent.find_where(packet => covers(packet, time)) is some(number) {
+    if packet_at(saved, name, time, packets.max_packets) is none
+        and sent.find_where(packet => covers(packet, time)) is some(number) {
       prove gaps.could_be_at(saved, name, sent[number].sequence, time)
     }
   }
@@ -199,11 +176,9 @@ pub proof fn sees_reading(saved: State, name: Text, packet: Packet, index: Int) 
   claim seen(saved, name).at(packet.true_time(index)) == :reading(packet.samples[index])
 
   marks_reading(packet, index)
-  seen_in_packet(saved, name, packet, packet.true_time(index))
   prove every time in time_past(packet, index)..packet.true_time(index) {
     seen(saved, name).at(time) == :blank
   } by {
-    marks_nothing_between(packet, index, time)
     seen_in_packet(saved, name, packet, time)
   }
 }
@@ -218,11 +193,7 @@ pub proof fn sees_between(saved: State, name: Text, cursor: Cursor, packet: Pack
   spec mark = if cursor.next < packet.sequence { Mark.missing } else { Mark.blank }
   claim seen(saved, name).is_all(mark, cursor.first_time(), packet.start)
 
-  prove every time in cursor.first_time()..packet.start { seen(saved, name).at(time) == mark } by {
-    seen_has(saved, name, time)
-    prove packet_at(saved, name, time, packets.max_packets) is none
-    prove if cursor.next < packet.sequence { gaps.could_be_at(saved, name, cursor.next, time) }
-  }
+  prove every time in cursor.first_time()..packet.start { seen(saved, name).at(time) == mark }
 }
 
 pub proof fn sees_end(saved: State, name: Text, cursor: Cursor) {
@@ -233,12 +204,6 @@ pub proof fn sees_end(saved: State, name: Text, cursor: Cursor) {
 
   claim every time in cursor.first_time()..=past_clock {
     seen(saved, name).at(time) == mark_at_end(saved.total(name), cursor, time)
-  } by {
-    seen_has(saved, name, time)
-    prove packet_at(saved, name, time, packets.max_packets) is none
-    prove if mark_at_end(saved.total(name), cursor, time) is :missing {
-      gaps.could_be_at(saved, name, cursor.next, time)
-    }
   }
 }
 
@@ -253,5 +218,4 @@ pub proof fn sees_gap(saved: State, name: Text, gap: Gap) {
   claim seen(saved, name).at(gap.first_time()) is :missing
 
   seen_has(saved, name, gap.first_time())
-  prove gaps.could_be_at(saved, name, gap.first, gap.first_time())
 }

@@ -273,6 +273,8 @@ pub proof fn exact_spell_is_real(
   if spell.doubt is none {
     charts.seen_is_part_of_flown(saved, name, sent)
     view = View { chart: charts.seen(saved, name), thresholds, window }
+
+    // No gap touches the spell, so nothing that fills one can change it.
     spells.sure_spell_is_whole(spell, view, real.chart)
   }
 }

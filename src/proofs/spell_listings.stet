@@ -33,8 +33,6 @@ proof fn SpellWalk.begins(self, page: Page) {
   require page.lines == [], page.next is none
 
   claim @is_at(page, Finder { thresholds: @thresholds, window: @window }, 0)
-
-  spells.finder_begins(@view())
 }
 
 proof fn SpellWalk.advances(self, before: Page, after: Page, ended: Spell?, from: Int, until: Int) {
@@ -66,7 +64,6 @@ proof fn SpellWalk.passes_blank(self, page: Page, finder: Finder, from: Int, unt
 
   claim @is_at(page, finder, until)
 
-  spells.finder_passes_blank(finder, @view(), from, until)
   @advances(page, page, none, finder.done_until(from), finder.done_until(until))
 }
 
@@ -123,13 +120,14 @@ proof fn SpellWalk.reaches_packet(
 
   claim @is_at(after.0, after.1, packet.start)
 
-  prove from + (packet.sequence - cursor.next) <= packet.start
   if packet.sequence == cursor.next {
     charts.sees_between(@saved, @name, cursor, packet)
     @passes_blank(before.0, before.1, from, packet.start)
   } else {
     if cursor.next == 0 and packet.start < @window.from {
       charts.sees_reading(@saved, @name, packet, 0)
+
+      // This is the span's first packet, and others may have arrived before it.
       spells.finder_skips_ahead(before.1, after.1, step.1, @view(), packet.start)
     } else {
       charts.sees_between(@saved, @name, cursor, packet)
@@ -137,7 +135,6 @@ proof fn SpellWalk.reaches_packet(
       @advances(before.0, between, step.1, before.1.done_until(from), from)
     }
 
-    prove @is_right_until(between, from)
     reaches_packet(between, after.0, cursor, packet, @saved, @name, @listing())
   }
 }
@@ -165,6 +162,8 @@ proof fn SpellWalk.reaches_end(
 
   if from - 1 > @window.to and @saved.packet(@name, cursor.next - 1) is some(packet) {
     charts.sees_reading(@saved, @name, packet, packet.samples.size - 1)
+
+    // The span may stop short of the flight's end, but then no run is left to end.
     spells.finder_leaves_window(before.1, @view(), from - 1)
   } else {
     charts.sees_end(@saved, @name, cursor)
@@ -177,7 +176,6 @@ proof fn SpellWalk.reaches_end(
     @advances(before.0, between, step.1, before.1.done_until(from), from)
   }
 
-  prove @is_right_until(between, from)
   reaches_end(between, after, cursor, @saved, @name, @listing())
 }
 
@@ -208,6 +206,7 @@ proof fn next_page_agrees(
       charts.sees_gap(saved, name, gap)
     }
 
+    // The next page begins with a gap or a whole spell, so its window cuts no run.
     spells.later_window_agrees(spell, view, from)
   }
 }

@@ -43,10 +43,6 @@ pub spec fn View.has_only(self, found: Spell?, from: Int, until: Int) -> Bool {
     }
 }
 
-pub proof fn finder_begins(view: View) {
-  claim Finder { thresholds: view.thresholds, window: view.window }.is_at(view, 0)
-}
-
 // A walk takes the packets that it skips for a gap, which is forgotten before the window begins.
 pub proof fn finder_skips_ahead(
   before: Finder,
@@ -59,15 +55,6 @@ pub proof fn finder_skips_ahead(
   require time < view.window.from, view.chart.at(time) is :reading(_)
 
   claim before.run is none and after.is_at(view, time)
-}
-
-pub proof fn finder_passes_blank(finder: Finder, view: View, from: Int, until: Int) {
-  require finder.is_at(view, from), from <= until, view.chart.is_all(:blank, from, until)
-
-  claim finder.is_at(view, until)
-  claim view.has_only(none, finder.done_until(from), finder.done_until(until))
-
-  prove view.chart.previous(until) == view.chart.previous(from)
 }
 
 // These two return what a call leaves of the finder, and its result.
@@ -83,28 +70,6 @@ pub spec fn Finder.after_adding(self, reading: Reading) -> (Finder, Spell?) {
   (finder, ended)
 }
 
-// The run ends, since what comes next, at `next`, can't be part of it.
-proof fn run_ends(before: Finder, after: Finder, ended: Spell?, view: View, next: Int) {
-  require before.is_at(view, next), not view.is_in_run(next)
-  require next > past_clock or view.chart.at(next) is not :blank
-  require before.after_ending(view.doubt_from(next)) == (after, ended)
-
-  claim view.has_only(ended, before.done_until(next), next)
-
-  if before.run is some(run) {
-    prove view.chart.next(run.last) == next
-      or (next > past_clock and view.chart.next(run.last) > past_clock)
-    prove every other: Spell {
-      if view.has_spell(other) and run.first <= other.first < next {
-        Spell { ..other, doubt: run.doubt } == run
-      }
-    } by {
-      prove other.first == run.first
-      prove other.last == run.last
-    }
-  }
-}
-
 pub proof fn finder_passes_gap(
   before: Finder,
   after: Finder,
@@ -118,9 +83,6 @@ pub proof fn finder_passes_gap(
 
   claim after.is_at(view, until)
   claim view.has_only(ended, before.done_until(from), from)
-
-  run_ends(before, after, ended, view, from)
-  prove view.chart.at(until - 1) is :missing
 }
 
 pub proof fn finder_finishes(before: Finder, after: Finder, ended: Spell?, view: View, time: Int) {
@@ -130,9 +92,6 @@ pub proof fn finder_finishes(before: Finder, after: Finder, ended: Spell?, view:
   require before.after_ending(none) == (after, ended)
 
   claim view.has_only(ended, before.done_until(time), time)
-
-  finder_passes_blank(before, view, time, past_clock + 1)
-  run_ends(before, after, ended, view, past_clock + 1)
 }
 
 pub proof fn finder_leaves_window(finder: Finder, view: View, time: Int) {
@@ -157,7 +116,6 @@ pub proof fn finder_passes_reading(
   claim view.has_only(ended, before.done_until(time), after.done_until(time + 1))
 
   prove view.chart.previous(time + 1) == time
-  if not view.is_in_run(time) { run_ends(before, after, ended, view, time) }
 }
 
 // Whatever fills the gaps, a spell that's in no doubt stays as it is, and no window cuts it.
@@ -165,9 +123,6 @@ pub proof fn sure_spell_is_whole(spell: Spell, view: View, whole: Chart) {
   require view.has_spell(spell), view.doubt_about(spell) is none, view.chart.is_part_of(whole)
 
   claim View { chart: whole, thresholds: view.thresholds, window: whole_flight }.has_spell(spell)
-
-  prove whole.previous(spell.first) == view.chart.previous(spell.first)
-  prove whole.at(whole.next(spell.last)) == view.chart.at(view.chart.next(spell.last))
 }
 
 // A window that begins with one of this window's spells or gaps has the same spells from there on.
@@ -177,8 +132,4 @@ pub proof fn later_window_agrees(spell: Spell, view: View, from: Time) {
 
   claim View { ..view, window: Window { from, to: view.window.to } }.has_spell(spell)
     == (view.has_spell(spell) and spell.first >= from)
-
-  prove if view.chart.previous(spell.first) < from <= spell.first {
-    view.chart.previous(spell.first) == view.chart.previous(from)
-  }
 }

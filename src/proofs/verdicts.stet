@@ -69,7 +69,6 @@ proof fn counts_up_to_packet(
     == if has_gap { before.after_gap() } else { before }
 
   if window.from < packet.start { charts.sees_between(saved, name, cursor, packet) }
-  prove cursor.first_time() + (packet.sequence - cursor.next) <= packet.start
   counts_stretch(chart, thresholds, window, cursor.first_time(), packet.start, has_gap)
 }
 
