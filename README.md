@@ -155,6 +155,13 @@ D is the sum of each spell's `last` minus `first`, so a spell of one reading add
 - A gap is a whole run of missing packets, and covers just the times at which they could be. The rates play no part.
 - For any window, each line is on this page or in the listing that's asked for next, and never in both. That listing always begins later. This supposes that no message arrives in between.
 
+**Spells and verdicts.** As for peaks, the first three are about any flight of which the server holds any of the packets, and either the right count or none.
+- **`within` is never said if the line passed the limit in the window,** even in a packet that never arrived.
+- **An exact spell is a whole spell of the real flight,** with its true ends and peak.
+- **`spells` and `seconds` are the window's true figures,** and `min_spells` and `min_seconds` are never above them.
+- Whichever version saved the flight, the verdict and its figures are those that the table above gives for what has arrived.
+- A page of `SPELLS` has each spell and gap that belongs in it, once and in order, with the right ends, peak and reason, and nothing else. Each spell is on this page or in the listing that's asked for next, unchanged, and never in both. That too supposes that no message arrives in between.
+
 **Receiving**
 - **A working sensor is never refused.** Whichever of a real flight's messages arrive, in any order, none is a conflict, and what's saved stays part of that flight. That's what the first proof about peaks needs.
 - A message is a duplicate exactly if it's saved already, and any other is a conflict exactly if it contradicts itself or a saved one. Otherwise it's saved just as it was parsed, and no other packet or end is touched.
@@ -168,30 +175,31 @@ D is the sum of each spell's `last` minus `first`, so a spell of one reading add
 - No change makes a flight's packets disagree with each other or with its end. Its counts of packets and readings are always those of its saved packets. So a status or a listing says `complete` exactly if the flight has its end and every packet, and isn't disputed.
 
 **Panics**
-- No index, sum or range check in the server's own code can fail, apart from a flight's two counts outgrowing 2⁵⁶. A flight can't have that many readings.
+- No index, sum or range check in the server's own code can fail, apart from a flight's count of packets, readings or spells outgrowing 2⁵⁶, or its spells' `seconds` outgrowing the clock. A flight can't have that many readings, and its spells don't overlap.
 
 ### Where the proofs stop
 - They take the store's word for its tables, and for what "finished" means. They don't rely on the index of start times, which only makes a query faster.
 - They cover the calls that return, and don't rule out a panic in a library.
 - Most suppose that a flight's packets are in order, below its count, and rightly counted. That's proved of a new data folder and of each change, and every earlier version had the same rules, but it isn't checked when a folder is opened.
-- They begin with a parsed request, and end with the readings, gaps and counts that go into a reply. Of the reply's words, they cover only a confirmation's `OK`, a peak's `exact` and a stage's `complete`.
+- They begin with a parsed request, and end with the readings, gaps, spells and counts that go into a reply. Of the reply's words, they cover only a confirmation's `OK`, a peak's `exact`, a verdict's `within` and a stage's `complete`.
 
 ## What's only tested
 
 - Parsing a request's words and numbers, handing a query to the right code, and the wording of replies, including a status's `first_conflict` and `was`, a page's `next` or `done`, and the limit of 1,400 bytes.
 - That confirmed messages survive crashes, power failures and disk faults, that a dispute and its first conflict survive a power failure, and that packets can arrive at the same time.
 - That a request still gets its reply if the disk can't be read or the server is stopping, and which of `busy` and `down` that is.
-- That if packets arrive between a listing's pages, each reading is still listed once, or else its gap is.
+- That if packets arrive between a listing's pages, each reading is still listed once, or else its gap is. There's no such promise for spells, since a late packet can join them, so list those again from the start.
 - That the store behaves as the proofs assume. Random flights are compared with plain models, both in memory and through the whole server, on a simulated disk that loses power.
 - That data from earlier versions opens. test/old_data.stet runs the built server on folders that two of them wrote.
 - That the `record` helper prints every page, and fails for a disputed flight. test/readme.stet runs it as it's written above.
 - That a query reads only its window's packets and their neighbors.
-- An hour's flight at 1,000 readings a second goes through the built server in test/run.stet. By hand, a day's flight at that rate took 20 to 30 s to load and about 60 MB of memory, and its peak took about 1 s.
+- An hour's flight at 1,000 readings a second goes through the built server in test/run.stet. By hand, a day's flight at that rate took 20 to 30 s to load and about 60 MB of memory, and its peak took about 1 s, or 2 s if the pull was noisy. With up to 43 million spells, `LOAD` took about 1.5 times as long as `PEAK`, a page of `SPELLS` that read the whole day took about as long, and neither took more memory.
 
 ## How it's built
 
 - **packets.stet** places readings in time, **timeline.stet** finds gaps, and **peaks.stet** finds and judges a peak.
+- **spells.stet** finds spells, and **verdicts.stet** counts them and judges a window.
 - **state.stet** has the saved tables, and decides whether to accept a message.
 - **queries.stet**, **listings.stet** and **pages.stet** answer the engineer, and **protocol.stet** parses requests.
 - **talk.stet** takes one datagram to its reply, and **main.stet** owns the socket.
-- **state_claims.stet**, **gaps.stet** and **src/proofs/** hold terms and lemmas for the claims, and never run.
+- **state_claims.stet**, **gaps.stet**, **charts.stet** and **src/proofs/** hold terms and lemmas for the claims, and never run.
