@@ -193,7 +193,7 @@ D is the sum of each spell's `last` minus `first`, so a spell of one reading add
 - That data from earlier versions opens. test/old_data.stet runs the built server on folders that two of them wrote.
 - That the `record` helper prints every page, and fails for a disputed flight. test/readme.stet runs it as it's written above.
 - That a query reads only its window's packets and their neighbors.
-- An hour's flight at 1,000 readings a second goes through the built server in test/run.stet. By hand, a day's flight at that rate took 20 to 30 s to load and about 60 MB of memory, and its peak took about 1 s, or 2 s if the pull was noisy. With up to 43 million spells, `LOAD` took about 1.5 times as long as `PEAK`, a page of `SPELLS` that read the whole day took about as long, and neither took more memory.
+- An hour's flight at 1,000 readings a second goes through the built server in test/run.stet. By hand, a day's flight at that rate took 20 to 30 s to load and about 60 MB of memory, and its peak took about 1 s, or 2 s if the pull was noisy. With up to 43 million spells, `LOAD` took 1.1 to 1.8 times as long as `PEAK`, a page of `SPELLS` that read the whole day took up to 1.5 times as long, and neither took more memory.
 
 ## How it's built
 
