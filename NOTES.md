@@ -1,7 +1,8 @@
 # Notes
 
 ## Open questions
-None.
+- Should `LOAD` take a list that's too long for its reply? The ticket has the reply repeat the list, and rule 11 keeps a reply to 1,400 bytes. The rule wins: just where the reply would be longer, it's `invalid flight`. To lift that, the reply would have to shorten the list.
+- Should a flight that's named twice in a list count once? The ticket doesn't say, and counting it twice would break rule 10. For now the list is `invalid flight`, since the repeat may be a slip for a flight that would then go unchecked.
 
 ## Rules that must always hold
 1. Every reading is at its true time: its packet's start, plus its own packet's spacing for each reading before it.
@@ -11,10 +12,11 @@ None.
 5. A packet that the server has confirmed is never lost or changed.
 6. A disputed flight always names the conflict that first disputed it, or says `unknown` if an earlier version didn't keep it.
 7. One conflict disputes a flight for good, and nobody can lift that.
-8. `within` is never said if the line passed the limit in that window, even in a packet that never arrived.
+8. `within` is never said if the line passed the limit in that window of any of the flights named, even in a packet that never arrived.
 9. An exact spell is a whole spell of the real flight, with its true ends and peak, whatever the missing packets hold.
-10. `spells` and `seconds` are the window's true figures, and `min_spells` and `min_seconds` are never above the true ones.
+10. `spells` and `seconds` are the window's true figures, totaled over the flights named, and `min_spells` and `min_seconds` are never above the true ones.
 11. Paging never splits, repeats, drops or relabels a spell, and no reply is over 1,400 bytes.
+12. The order of a list's names never changes the verdict, and a list of one flight gets that flight's own verdict.
 
 ## Other rules
 - If several readings tie for the peak, the earliest is reported.
@@ -30,3 +32,5 @@ None.
 - A run whose only readings above `limit` are outside the window isn't a spell of that window.
 - The gaps that make a spell `missing` are those that `GAPS` lists for the whole flight. So none follows an open flight's reading at 4,000,000,000, where the clock runs out, but one does if the first version saved an `END` that counts more packets.
 - `SPELLS` and `LOAD` count their words before they check the flight's name. The other requests check the name first.
+- `LOAD` sees all of its flights as they were at one moment, and counts as one query toward `busy`.
+- If one of a list's flights can't be read, the reply is `down`, unless another is disputed or has never been heard of. Those answers need no packets.
