@@ -19,16 +19,13 @@ pub table Verb | word: Str {
   load         | "LOAD"
 }
 
-pub type Query =
-  | status
-  | peak(Window)
-  | record(Window)
-  | gaps(Window)
-  | spells(Thresholds, Window)
-  | load(Thresholds, Window)
+// A question about one flight.
+pub type Query = status | peak(Window) | record(Window) | gaps(Window) | spells(Thresholds, Window)
 
-pub type Action = report(Message) | ask(Query)
-pub data Request { flight: FlightName, action: Action }
+pub type Request =
+  | report(FlightName, Message)
+  | ask(FlightName, Query)
+  | load(FlightName, Thresholds, Window)
 
 // The part of a request that's wrong.
 pub type Invalid =
@@ -46,17 +43,17 @@ pub type Invalid =
 
 // Replies can be lost, repeated and reordered too, so each one begins with this.
 pub fn Request.subject(self) -> Text {
-  match @action {
-    :report(:packet(packet)) => "DATA {@flight} {packet.sequence}"
-    :report(:end(total)) => "END {@flight} {total}"
-    :ask(:status) => "STATUS {@flight}"
-    :ask(:peak(window)) => "PEAK {@flight} {window_text(window)}"
-    :ask(:record(window)) => "RECORD {@flight} {window_text(window)}"
-    :ask(:gaps(window)) => "GAPS {@flight} {window_text(window)}"
-    :ask(:spells(thresholds, window)) =>
-      "SPELLS {@flight} {thresholds_text(thresholds)} {window_text(window)}"
-    :ask(:load(thresholds, window)) =>
-      "LOAD {@flight} {thresholds_text(thresholds)} {window_text(window)}"
+  match self {
+    :report(flight, :packet(packet)) => "DATA {flight} {packet.sequence}"
+    :report(flight, :end(total)) => "END {flight} {total}"
+    :ask(flight, :status) => "STATUS {flight}"
+    :ask(flight, :peak(window)) => "PEAK {flight} {window_text(window)}"
+    :ask(flight, :record(window)) => "RECORD {flight} {window_text(window)}"
+    :ask(flight, :gaps(window)) => "GAPS {flight} {window_text(window)}"
+    :ask(flight, :spells(thresholds, window)) =>
+      "SPELLS {flight} {thresholds_text(thresholds)} {window_text(window)}"
+    :load(flight, thresholds, window) =>
+      "LOAD {flight} {thresholds_text(thresholds)} {window_text(window)}"
   }
 }
 
@@ -106,28 +103,41 @@ pub fn parse(verb: Verb, datagram: [u8]) -> Request fails Invalid {
 
   // A query with thresholds has its words counted before its flight is checked.
   if verb is :spells | :load and words.size is not 4 | 6 { fail :arguments }
-  flight = FlightName.of(name) else fail :flight
-  Request { flight, action: parse_action(verb, words[2..]) }
+  parse_request(verb, name, words[2..])
 }
 
-fn parse_action(verb: Verb, words: [Str]) -> Action fails Invalid {
+// `words` are those after the name.
+fn parse_request(verb: Verb, name: Str, words: [Str]) -> Request fails Invalid {
   match verb {
-    :data => :report(:packet(parse_packet(words)))
-    :end => {
-      [count] = words else fail :arguments
-      :report(:end(parse_count(count) else fail :count))
+    :data => :report(parse_flight(name), :packet(parse_packet(words)))
+    :end => :report(parse_flight(name), :end(parse_end(words)))
+    :status => :ask(parse_flight(name), if words.is_empty() { :status } else { fail :arguments })
+    :peak => :ask(parse_flight(name), :peak(parse_window(words)))
+    :record => :ask(parse_flight(name), :record(parse_window(words)))
+    :gaps => :ask(parse_flight(name), :gaps(parse_window(words)))
+    :spells => {
+      flight = parse_flight(name)
+      (thresholds, window) = parse_thresholds_and_window(words)
+      :ask(flight, :spells(thresholds, window))
     }
-    :status => if words.is_empty() { :ask(:status) } else { fail :arguments }
-    :peak => :ask(:peak(parse_window(words)))
-    :record => :ask(:record(parse_window(words)))
-    :gaps => :ask(:gaps(parse_window(words)))
-    :spells | :load => {
-      [limit, release, ..] = words else fail :arguments
-      thresholds = parse_thresholds(limit, release)
-      window = parse_window(words[2..])
-      :ask(if verb is :spells { :spells(thresholds, window) } else { :load(thresholds, window) })
+    :load => {
+      flight = parse_flight(name)
+      (thresholds, window) = parse_thresholds_and_window(words)
+      :load(flight, thresholds, window)
     }
   }
+}
+
+fn parse_flight(word: Str) -> FlightName fails Invalid { FlightName.of(word) else fail :flight }
+
+fn parse_end(words: [Str]) -> PacketCount fails Invalid {
+  [count] = words else fail :arguments
+  parse_count(count) else fail :count
+}
+
+fn parse_thresholds_and_window(words: [Str]) -> (Thresholds, Window) fails Invalid {
+  [limit, release, ..] = words else fail :arguments
+  (parse_thresholds(limit, release), parse_window(words[2..]))
 }
 
 fn parse_thresholds(limit_word: Str, release_word: Str) -> Thresholds fails Invalid {

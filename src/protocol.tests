@@ -2,8 +2,7 @@ fn parsed(text: Str) -> Request { parse(verb_of(text) else panic("no verb"), "{t
 
 test "times are read in seconds, and tensions in newtons" {
   packet = Packet { sequence: 7, start: 1_500_000_000, spacing: 333_333, samples: [410.125, -0.5] }
-  expect parsed("DATA kite-1 7 1.5 0.000333333 410.125 -0.5")
-    == Request { flight: "kite-1", action: :report(:packet(packet)) }
+  expect parsed("DATA kite-1 7 1.5 0.000333333 410.125 -0.5") == :report("kite-1", :packet(packet))
 }
 
 test "a packet is refused for the part that's wrong" {
@@ -36,7 +35,7 @@ test "a flight's name may have letters, digits and three marks, and nothing else
   byte = u8(each(33..127))
   name = "k{Char(byte)}"
   if byte.is_letter() or byte.is_digit() or byte is '-' | '_' | '.' {
-    expect parsed("STATUS {name}").flight == name
+    expect parsed("STATUS {name}") == :ask(FlightName(name), :status)
   } else {
     expect parsed("STATUS {name}") fails :flight
   }
@@ -45,14 +44,14 @@ test "a flight's name may have letters, digits and three marks, and nothing else
 expect parsed("STATUS kite 0 end") fails :arguments
 
 test "an end has one count" {
-  expect parsed("END kite 4294967296").action == :report(:end(1 << 32))
+  expect parsed("END kite 4294967296") == :report("kite", :end(1 << 32))
   expect parsed("END kite {each("-1", "x", "4294967297")}") fails :count
   expect parsed("END kite {each("", "1 2")}") fails :arguments
 }
 
 test "a window has both of its ends, or is the whole flight" {
   expect parsed("PEAK kite 1.50 1.5").subject() == "PEAK kite 1.5 1.5"
-  expect parsed("PEAK kite {each("", "0 end")}").action == :ask(:peak(timeline.whole_flight))
+  expect parsed("PEAK kite {each("", "0 end")}") == :ask("kite", :peak(timeline.whole_flight))
   expect parsed("PEAK kite {each("1", "1 2 3")}") fails :arguments
   expect parsed("PEAK kite {each("2 1", "-1 1", "end end", "1 x")}") fails :window
 }
@@ -82,8 +81,8 @@ test "any packet is parsed just as it was sent" (packet: Packet) {
     "{if tension < 0 { "-" } else { "" }}{units / 1_000}.{(units % 1_000).zero_pad(3)}"
   })
 
-  expect parsed("DATA kite {packet.sequence} {seconds.join(" ")} {samples.join(" ")}").action
-    == :report(:packet(packet))
+  expect parsed("DATA kite {packet.sequence} {seconds.join(" ")} {samples.join(" ")}")
+    == :report("kite", :packet(packet))
 }
 
 test "no datagram makes the parser panic" (verb: Verb, words: List<Text>, noise: List<u8>) {

@@ -5,6 +5,7 @@ import ./packets { Packet, Reading, Sequence }
 import ./pages { Page }
 import ./peaks { Peak, Search }
 import ./protocol { peak_text, Query, time_text }
+import ./spells { Thresholds }
 import ./state { Conflict, Flight, FlightName, State }
 import ./timeline { Cursor, Gap, Window }
 import ./verdicts { Verdict }
@@ -15,7 +16,7 @@ pub fn answer(state: State, name: FlightName, query: Query) -> Text? {
 
   // **Stages.** A status or a listing calls a flight complete exactly if it has its end and all of
   // its packets, and isn't disputed.
-  claim if state.is_valid() and query is not :peak(_) | :load(_, _) and result is some(text) {
+  claim if state.is_valid() and query is not :peak(_) and result is some(text) {
     text.starts_with("complete") == (state.is_complete(name) and not state.is_disputed(name))
   } by {
     state.counts_show_completeness(name)
@@ -51,9 +52,33 @@ pub fn answer(state: State, name: FlightName, query: Query) -> Text? {
     }
   }
 
+  flight = try state.flight(name)
+  match query {
+    :status => status(flight)
+    :peak(window) => peak_text(find_peak(state, name, flight, window))
+    :record(window) | :gaps(window) => {
+      listing = Listing { window, content: if query is :record(_) { :readings } else { :nothing } }
+      page_text(flight, listings.first_page(state, name, flight, listing))
+    }
+    :spells(thresholds, window) => {
+      listing = Listing { window, content: :spells(thresholds) }
+      page_text(flight, listings.first_page(state, name, flight, listing))
+    }
+  }
+}
+
+// Answers `LOAD`. Returns none if the server hasn't heard of the flight.
+pub fn answer_load(
+  state: State,
+  name: FlightName,
+  thresholds: Thresholds,
+  window: Window,
+) -> Text? {
+  claim (result is none) == not state.has_flight(name)
+
   // **Verdicts.** The reply is the verdict that's due. Whichever packets were lost, and whatever
   // they held, it's true of the flight.
-  claim if state.is_valid() and query is :load(thresholds, window) and result is some(text) {
+  claim if state.is_valid() and result is some(text) {
     any verdict: Verdict {
       text == verdict_text(verdict)
         and text.starts_with("within") == (verdict is :within)
@@ -67,20 +92,7 @@ pub fn answer(state: State, name: FlightName, query: Query) -> Text? {
   }
 
   flight = try state.flight(name)
-  match query {
-    :status => status(flight)
-    :peak(window) => peak_text(find_peak(state, name, flight, window))
-    :record(window) | :gaps(window) => {
-      listing = Listing { window, content: if query is :record(_) { :readings } else { :nothing } }
-      page_text(flight, listings.first_page(state, name, flight, listing))
-    }
-    :spells(thresholds, window) => {
-      listing = Listing { window, content: :spells(thresholds) }
-      page_text(flight, listings.first_page(state, name, flight, listing))
-    }
-    :load(thresholds, window) =>
-      verdict_text(verdicts.judge(state, name, flight, thresholds, window))
-  }
+  verdict_text(verdicts.judge(state, name, flight, thresholds, window))
 }
 
 fn status(flight: Flight) -> Text {
@@ -182,7 +194,7 @@ spec fn listing_for(query: Query) -> Listing? {
     :record(window) => Listing { window, content: :readings }
     :gaps(window) => Listing { window, content: :nothing }
     :spells(thresholds, window) => Listing { window, content: :spells(thresholds) }
-    :status | :peak(_) | :load(_, _) => none
+    :status | :peak(_) => none
   }
 }
 

@@ -5,9 +5,8 @@ import ./protocol
 pub fn received(datagrams: [Str]) -> State {
   var saved = State()
   for datagram in datagrams {
-    request = parsed(datagram)
-    :report(message) = request.action else panic("that's not from the sensor")
-    _ = saved.receive(request.flight, message)
+    :report(flight, message) = parsed(datagram) else panic("that's not from the sensor")
+    _ = saved.receive(flight, message)
   }
 
   saved
@@ -20,9 +19,13 @@ fn parsed(text: Str) -> protocol.Request {
 }
 
 pub fn ask(saved: State, text: Str) -> Text {
-  request = parsed(text)
-  :ask(query) = request.action else panic("that's not a query")
-  answer(saved, request.flight, query) else "no such flight"
+  reply = match parsed(text) {
+    :ask(flight, query) => answer(saved, flight, query)
+    :load(flight, thresholds, window) => answer_load(saved, flight, thresholds, window)
+    :report(_, _) => panic("that's not a query")
+  }
+
+  reply else "no such flight"
 }
 
 test "a slow rate isn't a gap, and neither is a pause between packets" {
@@ -132,7 +135,7 @@ test "paging neither skips nor repeats a line, wherever the pages break" {
   var saved = received(["END k 200"]), record = List<Text>(), gaps = List<Text>()
   for pair in 0..100 {
     start = pair * 1000
-    :report(message) = parsed("DATA k {2 * pair} {start} 1{" 5".repeat(samples)}").action
+    :report(_, message) = parsed("DATA k {2 * pair} {start} 1{" 5".repeat(samples)}")
       else panic("that's from the sensor")
     _ = saved.receive("k", message)
     for index in 0..samples { record.push("{start + index} 5") }
@@ -183,7 +186,7 @@ test "paging keeps to a window that begins and ends in the middle of the flight"
 
 // Packet n has a reading at each of the ten seconds from 10n on.
 fn deliver(edit saved: State, number: Int) {
-  :report(message) = parsed("DATA k {number} {10 * number} 1{" 123456.789".repeat(10)}").action
+  :report(_, message) = parsed("DATA k {number} {10 * number} 1{" 123456.789".repeat(10)}")
     else panic("that's from the sensor")
   _ = saved.receive("k", message)
 }

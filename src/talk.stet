@@ -5,7 +5,7 @@ import tasks
 import server/rules
 import server/saved_state
 import server/store
-import ./protocol { Query, Request }
+import ./protocol { Request }
 import ./queries
 import ./state { database, FlightName, Message, Receipt, State }
 
@@ -23,8 +23,7 @@ pub fn reply_to(datagram: [u8]) -> Text? {
   // Nothing on the way from a datagram to its reply confirms a message that `save` didn't.
   claim if result is some(text) and text.starts_with("OK") {
     any protocol.parse(_, bytes) returned request {
-      bytes == datagram
-        and if request.action is :report(message) { was_saved(request.flight, message) }
+      bytes == datagram and if request is :report(flight, message) { was_saved(flight, message) }
     }
   }
 
@@ -47,13 +46,15 @@ pub fn reply_to(datagram: [u8]) -> Text? {
 }
 
 fn carry_out(request: Request) -> Outcome {
-  claim if succeeds and result is :ok(_) and request.action is :report(message) {
-    was_saved(request.flight, message)
+  claim if succeeds and result is :ok(_) and request is :report(flight, message) {
+    was_saved(flight, message)
   }
 
-  match request.action {
-    :report(message) => save(request.flight, message)
-    :ask(query) => ask(request.flight, query)
+  match request {
+    :report(flight, message) => save(flight, message)
+    :ask(flight, query) => ask(saved => queries.answer(saved, flight, query))
+    :load(flight, thresholds, window) =>
+      ask(saved => queries.answer_load(saved, flight, thresholds, window))
   }
 }
 
@@ -72,9 +73,9 @@ fn save(flight: FlightName, message: Message) -> Outcome {
   }
 }
 
-fn ask(flight: FlightName, query: Query) -> Outcome {
+fn ask(query: fn(State) -> Text?) -> Outcome {
   answer = semaphore.with_permit(Queries, 0s, () => {
-    store.read_state(database.state(), saved => queries.answer(saved, flight, query))
+    store.read_state(database.state(), query)
   }) catch tasks.CancelReason(:timed_out) {
     return :refused("busy")
   }
