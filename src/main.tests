@@ -430,6 +430,119 @@ test "a query about overloads fails as any other does" {
   })
 }
 
+// ## One verdict on several flights
+
+fn send_p_and_q() {
+  send_all([
+    "DATA p 0 0 1 100 1200 1100 200",
+    "END p 1",
+    "DATA q 0 0 0.5 300 1300 950 800 1050",
+    "END q 1",
+  ])
+}
+
+test "a list's spells are totaled, in the same window on each flight's own clock" {
+  with_server(() => {
+    send_p_and_q()
+    expect send("LOAD p,q 1000 900") == "OK LOAD p,q 1000 900 0 end exceeded spells=3 seconds=1.5"
+    expect send("LOAD q,p 1300 900") == "OK LOAD q,p 1300 900 0 end within"
+    expect send("LOAD p,q 1000 900 1 2") == "OK LOAD p,q 1000 900 1 2 exceeded spells=2 seconds=1"
+    expect send("LOAD p,q 1000 900 3 end") == "OK LOAD p,q 1000 900 3 end within"
+    expect send("LOAD p,q 1000 900 4 end") == "OK LOAD p,q 1000 900 4 end no_readings"
+  })
+}
+
+test "a spell never runs from one flight into another" {
+  with_server(() => {
+    send_p_and_q()
+    send_all(["DATA r 0 2.5 1 1400 1000 100", "END r 1"])
+    expect send("LOAD q,r 1000 900") == "OK LOAD q,r 1000 900 0 end exceeded spells=3 seconds=1.5"
+    expect send("LOAD r,p,q 1000 900")
+      == "OK LOAD r,p,q 1000 900 0 end exceeded spells=4 seconds=2.5"
+  })
+}
+
+test "one flight's gap, dispute or absence shows in the whole list's answer" {
+  with_server(() => {
+    send_p_and_q()
+    send_all(["DATA s 0 0 1 100 200"])
+    expect send("LOAD p,s 1000 900")
+      == "OK LOAD p,s 1000 900 0 end exceeded min_spells=1 min_seconds=1"
+    expect send("LOAD p,s 1500 900") == "OK LOAD p,s 1500 900 0 end unknown reason=missing"
+
+    send_all(["END s 1"])
+    expect send("LOAD p,s 1500 900") == "OK LOAD p,s 1500 900 0 end within"
+
+    expect send("END s 0") == "ERR END s 0 conflict"
+    expect send("LOAD p,s 1000 900") == "OK LOAD p,s 1000 900 0 end unknown reason=conflict"
+    expect send("LOAD s,zz 1000 900") == "ERR LOAD s,zz 1000 900 0 end no_such_flight"
+  })
+}
+
+test "a list is refused for an empty or repeated name, or in any request but LOAD" {
+  with_server(() => {
+    send_p_and_q()
+    for list in ["p,,q", "p,", ",p", ",", "p,p", "p,q,p", "zz,zz", "p,a/b", "p,{"k".repeat(65)}"] {
+      expect send("LOAD {list} 1000 900") == "ERR LOAD invalid flight"
+    }
+
+    expect send("LOAD p, q 1000 900") == "ERR LOAD invalid arguments"
+    for verb in ["SPELLS", "DATA", "END", "STATUS", "PEAK", "RECORD", "GAPS"] {
+      expect send("{verb} p,q 1000 900") == "ERR {verb} invalid flight"
+    }
+  })
+}
+
+test "the total of the seconds is exact, even past the clock's range and 64 bits" {
+  with_server(() => {
+    for name in ["a", "b", "c", "d", "e"] {
+      _ = send("DATA {name} 0 0.000000001 1 5")
+      _ = send("DATA {name} 1 4000000000 1 5")
+      _ = send("END {name} 2")
+    }
+
+    expect send("LOAD a,b 4 4")
+      == "OK LOAD a,b 4 4 0 end exceeded spells=2 seconds=7999999999.999999998"
+    expect send("LOAD a,b,c,d,e 4 4")
+      == "OK LOAD a,b,c,d,e 4 4 0 end exceeded spells=5 seconds=19999999999.999999995"
+  })
+}
+
+test "a list is refused just if its reply would be over 1,400 bytes" {
+  (opening, limit, ending) = each(
+    ("OK", 5, "within"),
+    ("OK", 4, "exceeded spells=22 seconds=0"),
+    ("ERR", 4, "no_such_flight"),
+  )
+  size = each(1400, 1401)
+
+  with_server(() => {
+    // The last name is as long as it takes to give the reply that size.
+    var names = List.filled_by(21, i => i.zero_pad(62))
+    names.push("k".repeat(size - "{opening} LOAD {names.join(",")}, 4 4 0 end {ending}\n".size))
+    for name in names[if opening == "OK" { 0 } else { 1 }..] {
+      _ = send("DATA {name} 0 0 1 5")
+      _ = send("END {name} 1")
+    }
+
+    request = "LOAD {names.join(",")} {limit} 4 0 end"
+    expected: Text = if size == 1400 {
+      "{opening} {request} {ending}"
+    } else {
+      "ERR LOAD invalid flight"
+    }
+
+    expect send(request) == expected
+  })
+}
+
+test "a list that fills a datagram is refused" {
+  with_server(() => {
+    names = List.filled_by(10_900, i => i.zero_pad(5))
+    expect send("LOAD {names.join(",")} 4 4") == "ERR LOAD invalid flight"
+  })
+}
+
 // ## The whole server against a plain model
 // The proofs take the store's word for its tables. This checks it on disk, across restarts, with
 // numbers whose keys differ in length and two flights whose names begin alike.

@@ -10,6 +10,9 @@ pub const max_packets = 1 << 32
 pub type Time = Int where 0 <= it <= max_time
 pub type Spacing = Int where 1 <= it <= max_spacing
 
+// A sum of times from several flights' clocks. Three of them can outgrow an Int.
+pub type TotalTime = i128 where it >= 0
+
 // A flight's packets are numbered 0, 1, 2 and so on, in the order of their times.
 pub type Sequence = Int where 0 <= it < max_packets
 pub type PacketCount = Int where 0 <= it <= max_packets

@@ -1,10 +1,14 @@
 // Parses a datagram into a request, and writes the numbers in a reply. README.md describes the
 // protocol.
-import ./packets { Newtons, Packet, PacketCount, Reading, Sequence, Spacing, Tension, Time }
+import ./packets {
+  Newtons, Packet, PacketCount, Reading, Sequence, Spacing, Tension, Time, TotalTime,
+}
 import ./peaks { Peak }
 import ./spells { Thresholds }
-import ./state { FlightName, Message }
+import ./state { FlightName, FlightNames, Message }
 import ./timeline { Window }
+
+pub const max_reply_size = 1_400
 
 type Seconds = Decimal(9)
 
@@ -25,7 +29,7 @@ pub type Query = status | peak(Window) | record(Window) | gaps(Window) | spells(
 pub type Request =
   | report(FlightName, Message)
   | ask(FlightName, Query)
-  | load(FlightName, Thresholds, Window)
+  | load(FlightNames, Thresholds, Window)
 
 // The part of a request that's wrong.
 pub type Invalid =
@@ -52,12 +56,16 @@ pub fn Request.subject(self) -> Text {
     :ask(flight, :gaps(window)) => "GAPS {flight} {window_text(window)}"
     :ask(flight, :spells(thresholds, window)) =>
       "SPELLS {flight} {thresholds_text(thresholds)} {window_text(window)}"
-    :load(flight, thresholds, window) =>
-      "LOAD {flight} {thresholds_text(thresholds)} {window_text(window)}"
+    :load(flights, thresholds, window) =>
+      "LOAD {flights.join(",")} {thresholds_text(thresholds)} {window_text(window)}"
   }
 }
 
 pub fn time_text(time: Time) -> Text { Seconds.units(time).text().without_trailing_zeros() }
+
+pub fn total_time_text(total: TotalTime) -> Text {
+  "{total / 1_000_000_000}.{Int(total % 1_000_000_000).zero_pad(9)}".without_trailing_zeros()
+}
 
 pub fn tension_text(tension: Tension) -> Text {
   Newtons.units(tension.units).text().without_trailing_zeros()
@@ -121,14 +129,19 @@ fn parse_request(verb: Verb, name: Str, words: [Str]) -> Request fails Invalid {
       :ask(flight, :spells(thresholds, window))
     }
     :load => {
-      flight = parse_flight(name)
+      flights = parse_flights(name)
       (thresholds, window) = parse_thresholds_and_window(words)
-      :load(flight, thresholds, window)
+      :load(flights, thresholds, window)
     }
   }
 }
 
 fn parse_flight(word: Str) -> FlightName fails Invalid { FlightName.of(word) else fail :flight }
+
+fn parse_flights(word: Str) -> FlightNames fails Invalid {
+  if word.size > max_reply_size { fail :flight }  // No reply could repeat it.
+  FlightNames.of(word.split(',').map(name => parse_flight(name))) else fail :flight
+}
 
 fn parse_end(words: [Str]) -> PacketCount fails Invalid {
   [count] = words else fail :arguments

@@ -4,9 +4,9 @@ import ./listings { Listing }
 import ./packets { Packet, Reading, Sequence }
 import ./pages { Page }
 import ./peaks { Peak, Search }
-import ./protocol { peak_text, Query, time_text }
+import ./protocol { peak_text, Query, total_time_text }
 import ./spells { Thresholds }
-import ./state { Conflict, Flight, FlightName, State }
+import ./state { Conflict, Flight, FlightName, FlightNames, State }
 import ./timeline { Cursor, Gap, Window }
 import ./verdicts { Verdict }
 
@@ -67,18 +67,18 @@ pub fn answer(state: State, name: FlightName, query: Query) -> Text? {
   }
 }
 
-// Answers `LOAD`. Returns none if the server hasn't heard of the flight.
+// Answers `LOAD`. Returns none if the server hasn't heard of one of the flights.
 pub fn answer_load(
   state: State,
-  name: FlightName,
+  names: FlightNames,
   thresholds: Thresholds,
   window: Window,
 ) -> Text? {
-  claim (result is none) == not state.has_flight(name)
+  claim (result is none) == any name in names { not state.has_flight(name) }
 
   // **Verdicts.** The reply is the verdict that's due. Whichever packets were lost, and whatever
   // they held, it's true of the flight.
-  claim if state.is_valid() and result is some(text) {
+  claim if state.is_valid() and names is [name] and result is some(text) {
     any verdict: Verdict {
       text == verdict_text(verdict)
         and text.starts_with("within") == (verdict is :within)
@@ -91,8 +91,7 @@ pub fn answer_load(
     }
   }
 
-  flight = try state.flight(name)
-  verdict_text(verdicts.judge(state, name, flight, thresholds, window))
+  verdict_text(try verdicts.judge_all(state, names, thresholds, window))
 }
 
 fn status(flight: Flight) -> Text {
@@ -178,8 +177,9 @@ fn verdict_text(verdict: Verdict) -> Text {
   match verdict {
     :unknown(reason) => "unknown reason={reason.name}"
     :exceeded_at_least(figures) =>
-      "exceeded min_spells={figures.spells} min_seconds={time_text(figures.duration)}"
-    :exceeded(figures) => "exceeded spells={figures.spells} seconds={time_text(figures.duration)}"
+      "exceeded min_spells={figures.spells} min_seconds={total_time_text(figures.duration)}"
+    :exceeded(figures) =>
+      "exceeded spells={figures.spells} seconds={total_time_text(figures.duration)}"
     :within => "within"
     :no_readings => "no_readings"
   }

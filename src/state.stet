@@ -11,6 +11,15 @@ const name_characters =
 
 pub type FlightName = Text where 1 <= it.size <= 64 and it.bytes.all(c => name_characters.has(c))
 
+// A flight that was named twice would be counted twice.
+pub type FlightNames = List<FlightName> where it.size >= 1 and are_distinct(it)
+
+fn are_distinct(names: [FlightName]) -> Bool {
+  every i in 0..names.size {
+    every j in 0..i { names[i] != names[j] }
+  }
+}
+
 // What the sensor sends. The end says how many packets the flight had, which is the only way to
 // know that the last ones are missing. It can arrive before them.
 pub type Message = packet(Packet) | end(PacketCount)

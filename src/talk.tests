@@ -62,6 +62,18 @@ test "whatever the request, a failed read is reported, and changes and blocks no
   }
 }
 
+test "a flight that can't be read is never left out of a list's verdict" {
+  list = each("sound,damaged", "damaged,sound")
+  with saved_state.Store = damaged_store() {
+    expect send("LOAD {list} 9 9 0 0") == "ERR LOAD {list} 9 9 0 0 down"
+
+    // These answers don't depend on its packets.
+    expect send("LOAD {list},zz 9 9 0 0") == "ERR LOAD {list},zz 9 9 0 0 no_such_flight"
+    expect send("END sound 0") == "ERR END sound 0 conflict"
+    expect send("LOAD {list} 9 9 0 0") == "OK LOAD {list} 9 9 0 0 unknown reason=conflict"
+  }
+}
+
 // Returns the reply to a request that was read just before a shutdown.
 fn send_while_stopping(request: Str) -> Text {
   tasks.cancel_when(() => send(request), () => {})

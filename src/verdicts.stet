@@ -1,15 +1,15 @@
-// Judges a whole window against the line's load limit.
+// Judges a whole window, of one flight or several, against the line's load limit.
 part proofs/verdicts
 
 import ./charts { Chart }
 import ./gaps
-import ./packets { Packet, Reading, Tension, Time }
+import ./packets { Packet, Reading, Tension, Time, TotalTime }
 import ./peaks { Doubt }
 import ./spells { Finder, Spell, Thresholds }
-import ./state { Flight, FlightName, State }
+import ./state { Flight, FlightName, FlightNames, State }
 import ./timeline { Cursor, past_clock, Window }
 
-pub data Figures { spells: Size = 0, duration: Time = 0 }
+pub data Figures { spells: Size = 0, duration: TotalTime = 0 }
 
 pub type Verdict =
   | unknown(Doubt)
@@ -18,7 +18,60 @@ pub type Verdict =
   | within
   | no_readings
 
-pub fn judge(
+// Gives one verdict on several flights. Returns none if the server hasn't heard of one of them.
+pub fn judge_all(
+  saved: State,
+  names: FlightNames,
+  thresholds: Thresholds,
+  window: Window,
+) -> Verdict? {
+  // These two answers hold whatever the other flights' packets do, so none is read for them.
+  var flights = List<Flight>()
+  for name in names { flights.push(try saved.flight(name)) }
+  if flights.any(flight => flight.is_disputed) { return :unknown(:conflict) }
+
+  var verdict = Verdict.no_readings
+  for at, name in names {
+    verdict = verdict.plus(judge(saved, name, flights[at], thresholds, window))
+  }
+
+  verdict
+}
+
+// Joins the verdicts on different flights, which aren't disputed.
+fn Verdict.plus(self, other: Verdict) -> Verdict {
+  verdict_on(
+    @figures().plus(other.figures()),
+    has_gap: @has_gap() or other.has_gap(),
+    has_reading: self is :within or other is :within,
+  )
+}
+
+fn Verdict.figures(self) -> Figures {
+  if self is :exceeded_at_least(figures) | :exceeded(figures) { figures } else { Figures {} }
+}
+
+fn Verdict.has_gap(self) -> Bool { self is :exceeded_at_least(_) | :unknown(:missing) }
+
+fn Figures.plus(self, other: Figures) -> Figures {
+  Figures {
+    spells: Size.of(@spells + other.spells)
+      else panic("a request names at most 700 flights, of under 2^42 readings each"),
+    duration: @duration.checked_add(other.duration)
+      else panic("a request names at most 700 flights, of under 2^62 nanoseconds each"),
+  }
+}
+
+fn verdict_on(figures: Figures, has_gap: Bool, has_reading: Bool) -> Verdict {
+  if figures.spells > 0 {
+    return if has_gap { :exceeded_at_least(figures) } else { :exceeded(figures) }
+  }
+
+  if has_gap { return :unknown(:missing) }
+  if has_reading { :within } else { :no_readings }
+}
+
+fn judge(
   saved: State,
   name: FlightName,
   flight: Flight,
@@ -129,12 +182,7 @@ fn Tally.add_duration(edit self, ended: Spell?) {
 
 fn Tally.finish(edit self) -> Verdict {
   @add_duration(@finder.end_run(none))
-  if @figures.spells > 0 {
-    return if @has_gap { :exceeded_at_least(@figures) } else { :exceeded(@figures) }
-  }
-
-  if @has_gap { return :unknown(:missing) }
-  if @has_reading { :within } else { :no_readings }
+  verdict_on(@figures, @has_gap, @has_reading)
 }
 
 // ## Terms for claims
