@@ -68,6 +68,7 @@ test "a query with thresholds is refused for its number of words, or else its fi
 
 test "a number reads back as it was written" (time: Time, tension: Tension) {
   expect parse_time(time_text(time)) == time
+  expect total_time_text(time) == time_text(time)
   expect parse_tension(tension_text(tension)) == tension
 }
 

@@ -487,8 +487,14 @@ fn figures_of(entries: [Entry], question: Question) -> (Int, Int) {
   (count, found.sum(((first, last)) => entries[last].first - entries[first].first))
 }
 
-fn expected_verdict(entries: [Entry], question: Question, is_disputed: Bool) -> Text {
-  (count, duration) = figures_of(entries, question)
+fn totals_of(flights: [List<Entry>], question: Question) -> (Int, Int) {
+  figures = flights.map(entries => figures_of(entries, question))
+  (figures.sum(pair => pair.0), figures.sum(pair => pair.1))
+}
+
+fn expected_verdict(flights: [List<Entry>], question: Question, is_disputed: Bool) -> Text {
+  (count, duration) = totals_of(flights, question)
+  entries = flights.flatten()
   has_gap = entries.any(entry => entry.load is none and entry.is_in(question))
   if is_disputed { return "unknown reason=conflict" }
   if count > 0 and has_gap {
@@ -523,7 +529,7 @@ fn check_overloads(flight: [Sent]) {
     lines = all_lines(saved, "SPELLS", seconds(from), seconds(question.to), thresholds)
     verdict = ask(saved, "LOAD k {thresholds} {seconds(from)} {seconds(question.to)}")
     expect lines == expected_spells(entries, question, is_disputed)
-    expect verdict == expected_verdict(entries, question, is_disputed)
+    expect verdict == expected_verdict([entries], question, is_disputed)
 
     true_spells = expected_spells(flown, Question { ..question, from: 0, to: length }, false)
     for line in lines {
@@ -535,7 +541,7 @@ fn check_overloads(flight: [Sent]) {
       (true_count, true_duration) = figures_of(flown, question)
       expect count <= true_count and duration <= true_duration
     } else if not verdict.starts_with("unknown") {
-      expect verdict == expected_verdict(flown, question, false)
+      expect verdict == expected_verdict([flown], question, false)
     }
   }
 }
@@ -548,6 +554,45 @@ test "whatever is lost, spells and verdicts match a plain model, and the real fl
 
 test "the same holds of a flight whose spells take several pages" (batches: [Batch; 60]) {
   check_overloads(fly(batches))
+}
+
+test "in any order, a list's verdict matches the plain model, and the real flights" (
+  line: [[Batch; 3]; 3],
+) {
+  names = ["k", "k1", "j"]
+  var datagrams = List<Text>(), seen = List<List<Entry>>(), flown = List<List<Entry>>()
+  for at, name in names {
+    flight = fly(line[at])
+    arrived = [0, 1, 2].filter(_ => Sim.below(8) > 0)
+    has_ended = arrived.is_empty() or Sim.below(6) > 0
+    for number in arrived { datagrams.push(flight[number].datagram.replace("k", name)) }
+    if has_ended { datagrams.push("END {name} 3") }
+    seen.push(entries_of(flight, arrived, has_ended))
+    flown.push(entries_of(flight, [0, 1, 2], true))
+  }
+
+  is_disputed = Sim.below(8) == 0
+  if is_disputed { datagrams.push("DATA k 1 0 1 5") }
+  saved = received(datagrams.map(datagram => datagram[..]))
+
+  for _ in 0..10 {
+    limit = Sim.below(4)
+    from = Sim.below(25)
+    question = Question { limit, release: Sim.below(limit + 1), from, to: from + Sim.below(25) }
+    arguments = "{limit} {question.release} {seconds(from)} {seconds(question.to)}"
+    verdict = expected_verdict(seen, question, is_disputed)
+    for list in ["k,k1,j", "k,j,k1", "k1,k,j", "k1,j,k", "j,k,k1", "j,k1,k"] {
+      expect ask(saved, "LOAD {list} {arguments}") == verdict
+    }
+
+    if verdict.contains("min_") {
+      (count, duration) = totals_of(seen, question)
+      (true_count, true_duration) = totals_of(flown, question)
+      expect count <= true_count and duration <= true_duration
+    } else if not verdict.starts_with("unknown") {
+      expect verdict == expected_verdict(flown, question, false)
+    }
+  }
 }
 
 // ## Flights that the first version saved

@@ -37,6 +37,7 @@ fn check_first_version(socket: net.Socket) {
 
   expect_reply(socket, "LOAD k 7 7", "OK LOAD k 7 7 0 end unknown reason=missing")
   expect_reply(socket, "LOAD whole 7 7", "OK LOAD whole 7 7 0 end within")
+  expect_reply(socket, "LOAD whole,k 7 7", "OK LOAD whole,k 7 7 0 end unknown reason=missing")
   expect_reply(
     socket,
     "SPELLS k 4 4",

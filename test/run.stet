@@ -65,6 +65,21 @@ fn check_overloads(socket: net.Socket) {
   )
 }
 
+// The reply is exactly 1,400 bytes.
+fn check_longest_list(socket: net.Socket) {
+  var list: Text = "kite"
+  for number in 0..333 {
+    name = number.zero_pad(if number == 0 { 5 } else { 3 })
+    expect_reply(socket, "DATA {name} 0 0 1 3500 3500", "OK DATA {name} 0 stored")
+    expect_reply(socket, "END {name} 1", "OK END {name} 1 stored")
+    list.add(",{name}")
+  }
+
+  reply = "OK LOAD {list} 3000 2000 0 end exceeded spells=335 seconds=1933.998"
+  if reply.size + 1 != 1_400 { panic("the reply would have {reply.size + 1} bytes") }
+  expect_reply(socket, "LOAD {list} 3000 2000", reply)
+}
+
 fn check_last_minute(socket: net.Socket) {
   var from: Text = "3540", readings = 0
   loop {
@@ -121,6 +136,7 @@ fn main() {
   server = start_server(port)
   check_late_packet(socket)
   check_overloads(socket)
+  check_longest_list(socket)
   check_last_minute(socket)
   check_flood_of_queries(socket, connect(port))
   check_shutdown(server, socket, connect(port))
