@@ -116,6 +116,8 @@ pub fn parse(verb: Verb, datagram: [u8]) -> Request fails Invalid {
 
 // `words` are those after the name.
 fn parse_request(verb: Verb, name: Str, words: [Str]) -> Request fails Invalid {
+  claim never fails :newline
+
   match verb {
     :data => :report(parse_flight(name), :packet(parse_packet(words)))
     :end => :report(parse_flight(name), :end(parse_end(words)))
@@ -139,6 +141,8 @@ fn parse_request(verb: Verb, name: Str, words: [Str]) -> Request fails Invalid {
 fn parse_flight(word: Str) -> FlightName fails Invalid { FlightName.of(word) else fail :flight }
 
 fn parse_flights(word: Str) -> FlightNames fails Invalid {
+  claim if fails { fails :flight }
+
   if word.size > max_reply_size { fail :flight }  // No reply could repeat it.
   FlightNames.of(word.split(',').map(name => parse_flight(name))) else fail :flight
 }

@@ -77,7 +77,21 @@ pub fn answer_load(
   claim (result is none) == any name in names { not state.has_flight(name) }
 
   // **Verdicts.** The reply is the verdict that's due. Whichever packets were lost, and whatever
-  // they held, it's true of the flight.
+  // they held, it's true of the flights.
+  claim if state.is_valid() and result is some(text) {
+    any verdict: Verdict {
+      text == verdict_text(verdict)
+        and text.starts_with("within") == (verdict is :within)
+        and verdict.is_due_for_all(state, names, thresholds, window)
+        and every flown: List<List<Packet>> {
+          if verdicts.holds_parts_of(state, names, flown) {
+            verdict.is_true_of_all(flown, thresholds, window)
+          }
+        }
+    }
+  }
+
+  // A list of one flight gets that flight's own verdict.
   claim if state.is_valid() and names is [name] and result is some(text) {
     any verdict: Verdict {
       text == verdict_text(verdict)
@@ -91,7 +105,22 @@ pub fn answer_load(
     }
   }
 
-  verdict_text(try verdicts.judge_all(state, names, thresholds, window))
+  given = try verdicts.judge_all(state, names, thresholds, window)
+  prove every flown: List<List<Packet>> {
+    if state.is_valid() and verdicts.holds_parts_of(state, names, flown) {
+      given.is_true_of_all(flown, thresholds, window)
+    }
+  } by {
+    verdicts.total_is_true(given, state, names, thresholds, window, flown)
+  }
+
+  proof {
+    if state.is_valid() and names.size == 1 {
+      verdicts.one_is_judged_alone(given, state, names, thresholds, window)
+    }
+  }
+
+  verdict_text(given)
 }
 
 fn status(flight: Flight) -> Text {

@@ -56,8 +56,8 @@ fn carry_out(request: Request) -> Outcome {
   match request {
     :report(flight, message) => save(flight, message)
     :ask(flight, query) => ask(saved => queries.answer(saved, flight, query))
-    :load(flight, thresholds, window) =>
-      ask(saved => queries.answer_load(saved, flight, thresholds, window))
+    :load(flights, thresholds, window) =>
+      ask(saved => queries.answer_load(saved, flights, thresholds, window))
   }
 }
 

@@ -1,5 +1,5 @@
 // Judges a whole window, of one flight or several, against the line's load limit.
-part proofs/verdicts
+part proofs/verdicts, proofs/totals
 
 import ./charts { Chart }
 import ./gaps
@@ -25,13 +25,31 @@ pub fn judge_all(
   thresholds: Thresholds,
   window: Window,
 ) -> Verdict? {
+  claim (result is none) == any name in names { not saved.has_flight(name) }
+  claim if saved.is_valid() and result is some(given) {
+    given.is_due_for_all(saved, names, thresholds, window)
+  }
+
   // These two answers hold whatever the other flights' packets do, so none is read for them.
   var flights = List<Flight>()
-  for name in names { flights.push(try saved.flight(name)) }
+  for at, name in names {
+    invariant flights.size == at
+    invariant every i in 0..at {
+      saved.has_flight(names[i]) and flights[i] == saved.summary(names[i])
+    }
+
+    flights.push(try saved.flight(name))
+  }
+
   if flights.any(flight => flight.is_disputed) { return :unknown(:conflict) }
 
   var verdict = Verdict.no_readings
   for at, name in names {
+    invariant if saved.is_valid() {
+      verdict.fits(seen_total(saved, names[..at], thresholds, window))
+    }
+
+    proof total_grows(saved, names, thresholds, window, at)
     verdict = verdict.plus(judge(saved, name, flights[at], thresholds, window))
   }
 
@@ -40,6 +58,12 @@ pub fn judge_all(
 
 // Joins the verdicts on different flights, which aren't disputed.
 fn Verdict.plus(self, other: Verdict) -> Verdict {
+  claim every a: Count {
+    every b: Count {
+      if @fits(a) and other.fits(b) and a.is_sane() and b.is_sane() { result.fits(a.plus(b)) }
+    }
+  }
+
   verdict_on(
     @figures().plus(other.figures()),
     has_gap: @has_gap() or other.has_gap(),
@@ -195,8 +219,23 @@ pub spec fn Verdict.is_due(
   thresholds: Thresholds,
   window: Window,
 ) -> Bool {
-  count = count_of(charts.seen(saved, name), thresholds, window)
   if saved.is_disputed(name) { return self is :unknown(:conflict) }
+  @fits(count_of(charts.seen(saved, name), thresholds, window))
+}
+
+pub spec fn Verdict.is_due_for_all(
+  self,
+  saved: State,
+  names: [FlightName],
+  thresholds: Thresholds,
+  window: Window,
+) -> Bool {
+  if names.any(name => saved.is_disputed(name)) { return self is :unknown(:conflict) }
+  @fits(seen_total(saved, names, thresholds, window))
+}
+
+// The table's rows, after the one for a dispute.
+spec fn Verdict.fits(self, count: Count) -> Bool {
   if count.spells > 0 and count.has_gap {
     return self is :exceeded_at_least(figures) and count.has_figures(figures)
   }
@@ -228,6 +267,52 @@ pub spec fn Verdict.is_true_of(
         if window.from <= packet.true_time(i) <= window.to { packet.samples[i] <= thresholds.limit }
       }
     }
+  }
+}
+
+// `flown` has what the sensor sent in each flight.
+pub spec fn Verdict.is_true_of_all(
+  self,
+  flown: [List<Packet>],
+  thresholds: Thresholds,
+  window: Window,
+) -> Bool {
+  real = real_total(flown, thresholds, window)
+  match self {
+    :unknown(_) => true
+    :exceeded_at_least(figures) =>
+      figures.spells <= real.spells and figures.duration <= real.duration
+    :exceeded(figures) => real.has_figures(figures)
+    :within | :no_readings => every sent in flown { @is_true_of(sent, thresholds, window) }
+  }
+}
+
+// Whether what's saved under each name is part of the real flight that's in the same place.
+pub spec fn holds_parts_of(saved: State, names: [FlightName], flown: [List<Packet>]) -> Bool {
+  flown.size == names.size and every i in 0..names.size {
+    packets.is_flight(flown[i]) and saved.holds_part_of(names[i], flown[i])
+  }
+}
+
+spec fn seen_total(
+  saved: State,
+  names: [FlightName],
+  thresholds: Thresholds,
+  window: Window,
+) -> Count {
+  total_of(names.map(name => count_of(charts.seen(saved, name), thresholds, window)))
+}
+
+spec fn real_total(flown: [List<Packet>], thresholds: Thresholds, window: Window) -> Count {
+  total_of(flown.map(sent => count_of(charts.flown(sent), thresholds, window)))
+}
+
+spec fn total_of(counts: [Count]) -> Count {
+  Count {
+    spells: counts.sum(count => count.spells),
+    duration: counts.sum(count => count.duration),
+    has_reading: counts.any(count => count.has_reading),
+    has_gap: counts.any(count => count.has_gap),
   }
 }
 

@@ -197,16 +197,24 @@ proof fn verdict_is_true(
   spec flown = charts.flown(sent)
   charts.seen_is_part_of_flown(saved, name, sent)
   part_trails_whole(charts.seen(saved, name), flown, thresholds, window, past_clock + 1)
-  if verdict is :within {
-    prove every number in 0..sent.size {
-      every index in 0..sent[number].samples.size {
-        if window.from <= sent[number].true_time(index) <= window.to {
-          sent[number].samples[index] <= thresholds.limit
-        }
+  if verdict is :within { no_spell_means_within(sent, thresholds, window) }
+}
+
+proof fn no_spell_means_within(sent: [Packet], thresholds: Thresholds, window: Window) {
+  spec flown = charts.flown(sent)
+
+  require packets.is_flight(sent), count_of(flown, thresholds, window).spells <= 0
+
+  claim Verdict.within.is_true_of(sent, thresholds, window)
+
+  prove every number in 0..sent.size {
+    every index in 0..sent[number].samples.size {
+      if window.from <= sent[number].true_time(index) <= window.to {
+        sent[number].samples[index] <= thresholds.limit
       }
-    } by {
-      charts.flown_has_reading(sent, number, index)
-      overload_is_counted(flown, thresholds, window, sent[number].true_time(index), past_clock + 1)
     }
+  } by {
+    charts.flown_has_reading(sent, number, index)
+    overload_is_counted(flown, thresholds, window, sent[number].true_time(index), past_clock + 1)
   }
 }
