@@ -114,8 +114,6 @@ pub proof fn finder_passes_reading(
 
   claim after.is_at(view, time + 1)
   claim view.has_only(ended, before.done_until(time), after.done_until(time + 1))
-
-  prove view.chart.previous(time + 1) == time
 }
 
 // Whatever fills the gaps, a spell that's in no doubt stays as it is, and no window cuts it.

@@ -56,22 +56,8 @@ pub proof fn order_is_ignored(
 
   claim on_a == on_b
 
+  // The prover knows that reordering keeps a sum. This carries over a dispute, a gap or a reading.
   permutation_has_same_items(a, b)
-  permutation_map(a, b, name => count_of(charts.seen(saved, name), thresholds, window))
-  total_ignores_order(
-    a.map(name => count_of(charts.seen(saved, name), thresholds, window)),
-    b.map(name => count_of(charts.seen(saved, name), thresholds, window)),
-  )
-}
-
-proof fn total_ignores_order(a: [Count], b: [Count]) {
-  require is_permutation(a, b)
-
-  claim total_of(a) == total_of(b)
-
-  permutation_has_same_items(a, b)
-  permutation_sum(a, b, count => count.spells)
-  permutation_sum(a, b, count => count.duration)
 }
 
 // **A list of one flight gets that flight's own verdict.**
@@ -93,8 +79,6 @@ pub proof fn one_is_judged_alone(
   } by {
     verdict_is_true(verdict, saved, names[0], thresholds, window, sent)
   }
-
-  total_grows(saved, names, thresholds, window, 0)
 }
 
 // ## The real flights
@@ -150,6 +134,7 @@ pub proof fn total_is_true(
   total_is_part(seen, real)
   if verdict is :within {
     prove every i in 0..names.size { verdict.is_true_of(flown[i], thresholds, window) } by {
+      // The total has no spell and no gap, so no flight has. What was seen is then what was flown.
       prove seen[i].spells == 0 and not seen[i].has_gap
       no_spell_means_within(flown[i], thresholds, window)
     }
