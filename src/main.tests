@@ -479,6 +479,33 @@ test "one flight's gap, dispute or absence shows in the whole list's answer" {
   })
 }
 
+// b's spell arrives after a's is confirmed, so no moment has it alone, at `min_seconds=1`.
+test "while packets arrive, a list's verdict is that of one moment" {
+  with_server(() => {
+    send_all(["DATA a 0 0 1 1", "DATA b 0 0 1 1"])
+    moments = [
+      "unknown reason=missing",
+      "exceeded min_spells=1 min_seconds=0",
+      "exceeded min_spells=2 min_seconds=1",
+    ]
+
+    _ = simulate(
+      only: [],
+      () => tasks.all(
+        () => send_all(["DATA a 1 1 1 9", "DATA b 1 1 1 9 9"]),
+        () => tasks.map(["a,b", "b,a"], list => {
+          for _ in 0..3 {
+            reply = send("LOAD {list} 5 5", "engineer-{list}")
+            expect moments.any(verdict => reply == "OK LOAD {list} 5 5 0 end {verdict}")
+          }
+        }),
+      ),
+    )
+
+    expect send("LOAD a,b 5 5") == "OK LOAD a,b 5 5 0 end {moments[2]}"
+  })
+}
+
 test "a list is refused for an empty or repeated name, or in any request but LOAD" {
   with_server(() => {
     send_p_and_q()
