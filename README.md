@@ -1,6 +1,6 @@
 # Tether test flight logger
 
-A UDP server that logs a kite line's tension during test flights. It rebuilds each flight's timeline from packets that may be lost, repeated or reordered, and calls a peak load exact only if no missing packet could fall within the window. It also finds the spells in which the line was overloaded, and judges a flight against its load limit.
+A UDP server that logs a kite line's tension during test flights. It rebuilds each flight's timeline from packets that may be lost, repeated or reordered, and calls a peak load exact only if no missing packet could fall within the window. It also finds the spells in which the line was overloaded, and judges one flight, or all of a line's flights, against its load limit.
 
 ## Running it
 
@@ -65,6 +65,22 @@ ask LOAD kite 900 750    # OK LOAD kite 900 750 0 end within
 
 The second tension is the **release**, to which the pull has to fall to end a spell. Put it below the limit by a little more than the noise, from trough to crest, which `RECORD` shows for a steady pull. With noise of ±60 N, 650 suits a limit of 800. If it's too near the limit, one surge counts as many short spells. If it's below the pull between surges, they merge into one. `seconds` is the spells' time above the release, so it grows as you lower that: compare flights only at the same release. The choice never changes whether a flight is `within`.
 
+### Checking a line over several flights
+
+Give `LOAD` the names of all the line's flights, joined by commas with no spaces. Here the same line flies again, as `kite-2`:
+
+```bash
+ask DATA kite-2 0 0 0.5 300 850 700 200  # OK DATA kite-2 0 stored
+ask LOAD kite,kite-2 900 750             # OK LOAD kite,kite-2 900 750 0 end unknown reason=missing
+ask END kite-2 1                         # OK END kite-2 1 stored
+ask LOAD kite,kite-2 900 750             # OK LOAD kite,kite-2 900 750 0 end within
+ask LOAD kite,kite-2 800 650             # OK LOAD kite,kite-2 800 650 0 end exceeded spells=2 seconds=0.51
+```
+
+The server doesn't know which flights used a line, so **`within` covers only those that you name.** The reply doesn't say which flight had a spell, a gap or a dispute, or was never heard of. To find it, ask about each one alone.
+
+A list takes as long as its flights do one by one, so raise `ask`'s timeout for long ones. If there are too many names for one reply, ask in parts, and clear the line only if every part is `within`.
+
 ## The protocol
 
 A request is one datagram, holding one line of words that ends with a newline. A datagram that doesn't end with a newline, or has a second one, is `invalid newline`. A request gets one datagram in reply, of at most 1,400 bytes, which begins with `OK` or `ERR` and says which request it answers. Any request can safely be sent again. A datagram that doesn't begin with one of the words below gets no reply.
@@ -96,7 +112,7 @@ A window is `from to`, and includes both. `to` may be `end`, and no window means
 | `RECORD flight [window]` | The flight's stage, and then a line for each reading (`time tension`) and each gap, in order of time. |
 | `GAPS flight [window]` | The same, with only the gaps, which name the packets to send again. |
 | `SPELLS flight limit release [window]` | The same as `GAPS`, with a line for each spell among the gaps. |
-| `LOAD flight limit release [window]` | A verdict on the whole window, in one line. |
+| `LOAD flight,flight,… limit release [window]` | One verdict on the whole window of one or more flights, in one line. |
 | `STATUS flight` | The stage and the counts, as in `incomplete packets=2/3 readings=5`. A disputed flight's also says what disputed it. |
 
 A listing's last line is `done`, or `next T`. For the next page, ask again with T as `from`.
@@ -119,18 +135,20 @@ Those are the times of its first and last readings, and its highest reading, the
 - `missing`: a gap lies directly before or after it, even outside the window.
 - `window`: the window cuts it short, since the reading directly before or after it is also above `release`.
 
-`LOAD` gives the first of these that applies:
+`LOAD` judges each flight in the same window on its own clock, so a spell never runs from one flight into another. It gives the first of these that applies:
 
 | When | Answer |
 |-|-|
-| The flight is disputed | `unknown reason=conflict` |
-| The window has a spell and a gap | `exceeded min_spells=K min_seconds=D` |
-| It has a spell | `exceeded spells=K seconds=D` |
-| It has a gap | `unknown reason=missing` |
-| It has a reading | `within` |
+| Any flight is disputed | `unknown reason=conflict` |
+| Any has a spell in the window, and any has a gap there | `exceeded min_spells=K min_seconds=D` |
+| Any has a spell there | `exceeded spells=K seconds=D` |
+| Any has a gap there | `unknown reason=missing` |
+| Any has a reading there | `within` |
 | Otherwise | `no_readings` |
 
-D is the sum of each spell's `last` minus `first`, so a spell of one reading adds nothing. K counts the spells, but two count as one unless a reading at or below `release` has arrived between them, since the missing packets could join them.
+K and D are totals over the flights. D is the sum of each spell's `last` minus `first`, so a spell of one reading adds nothing. K counts the spells, but two in the same flight count as one unless a reading at or below `release` has arrived between them, since the missing packets could join them.
+
+A list is `invalid flight` if a name is empty, wrong or repeated, or if the reply, which repeats the list, would be over 1,400 bytes. A list of up to 1,200 bytes always fits.
 
 ### Errors
 
@@ -138,7 +156,7 @@ D is the sum of each spell's `last` minus `first`, so a spell of one reading add
 |-|-|
 | `invalid PART` | That part of the request is wrong. This reply names just the request's first word. |
 | `conflict` | The message can't be true along with the earlier ones. It reuses a number for other readings, is out of order in time, or disagrees with the count. It isn't saved. |
-| `no_such_flight` | Nothing has arrived under that name. |
+| `no_such_flight` | Nothing has arrived under that name, or under one of a list's names. |
 | `busy` | 32 queries are already running. Ask again. The sensor never gets this. |
 | `down` | The disk failed, or the server is out of room or stopping. A message may or may not have been saved, so send it again. |
 
@@ -155,11 +173,12 @@ D is the sum of each spell's `last` minus `first`, so a spell of one reading add
 - A gap is a whole run of missing packets, and covers just the times at which they could be. The rates play no part.
 - For any window, each line is on this page or in the listing that's asked for next, and never in both. That listing always begins later. This supposes that no message arrives in between.
 
-**Spells and verdicts.** As for peaks, the first three are about any flight of which the server holds any of the packets, and either the right count or none.
-- **`within` is never said if the line passed the limit in the window,** even in a packet that never arrived.
+**Spells and verdicts.** As for peaks, the first three are about any flights of which the server holds any of the packets, and either the right count or none.
+- **`within` is never said if the line passed the limit in the window of any flight in the list,** even in a packet that never arrived.
 - **An exact spell is a whole spell of the real flight,** with its true ends and peak.
-- **`spells` and `seconds` are the window's true figures,** and `min_spells` and `min_seconds` are never above them.
-- Whichever version saved the flight, the verdict and its figures are those that the table above gives for what has arrived.
+- **`spells` and `seconds` are the window's true figures, totaled over the list,** and `min_spells` and `min_seconds` are never above them.
+- Whichever version saved the flights, the verdict and its figures are those that the table above gives for what has arrived. There's a verdict exactly if the server has heard of every flight in the list.
+- **The order of the names never changes the verdict,** and a list of one flight gets that flight's own verdict.
 - A page of `SPELLS` has each spell and gap that belongs in it, once and in order, with the right ends, peak and reason, and nothing else. Each spell is on this page or in the listing that's asked for next, unchanged, and never in both. That too supposes that no message arrives in between.
 
 **Receiving**
@@ -175,7 +194,7 @@ D is the sum of each spell's `last` minus `first`, so a spell of one reading add
 - No change makes a flight's packets disagree with each other or with its end. Its counts of packets and readings are always those of its saved packets. So a status or a listing says `complete` exactly if the flight has its end and every packet, and isn't disputed.
 
 **Panics**
-- No index, sum or range check in the server's own code can fail, apart from a flight's count of packets, readings or spells outgrowing 2⁵⁶, or its spells' `seconds` outgrowing the clock. A flight can't have that many readings, and its spells don't overlap.
+- No index, sum or range check in the server's own code can fail, apart from a flight's count of packets, readings or spells outgrowing 2⁵⁶, its spells' `seconds` outgrowing the clock, or a list's totals outgrowing 2⁵⁶ spells or 2¹²⁷ nanoseconds. A flight can't have that many readings, its spells don't overlap, and a list has at most 700 names.
 
 ### Where the proofs stop
 - They take the store's word for its tables, and for what "finished" means. They don't rely on the index of start times, which only makes a query faster.
@@ -186,6 +205,7 @@ D is the sum of each spell's `last` minus `first`, so a spell of one reading add
 ## What's only tested
 
 - Parsing a request's words and numbers, handing a query to the right code, and the wording of replies, including a status's `first_conflict` and `was`, a page's `next` or `done`, and the limit of 1,400 bytes.
+- Splitting a list into its names, refusing one that's too long or repeats a name, and that `LOAD` sees all of its flights at one moment.
 - That confirmed messages survive crashes, power failures and disk faults, that a dispute and its first conflict survive a power failure, and that packets can arrive at the same time.
 - That a request still gets its reply if the disk can't be read or the server is stopping, and which of `busy` and `down` that is.
 - That if packets arrive between a listing's pages, each reading is still listed once, or else its gap is. There's no such promise for spells, since a late packet can join them, so list those again from the start.
@@ -194,11 +214,12 @@ D is the sum of each spell's `last` minus `first`, so a spell of one reading add
 - That the `record` helper prints every page, and fails for a disputed flight. test/readme.stet runs it as it's written above.
 - That a query reads only its window's packets and their neighbors.
 - An hour's flight at 1,000 readings a second goes through the built server in test/run.stet. By hand, a day's flight at that rate took 20 to 30 s to load and about 60 MB of memory, and its peak took about 1 s, or 2 s if the pull was noisy. With up to 43 million spells, `LOAD` took 1.1 to 1.8 times as long as `PEAK`, a page of `SPELLS` that read the whole day took up to 1.5 times as long, and neither took more memory.
+- A list of 334 flights, whose reply is exactly 1,400 bytes, goes through test/run.stet too. By hand, `LOAD` of 20 flights of a day each took 18 to 22 s, in a server that held under 140 MB, and a sensor's packets were meanwhile confirmed within 6 ms.
 
 ## How it's built
 
 - **packets.stet** places readings in time, **timeline.stet** finds gaps, and **peaks.stet** finds and judges a peak.
-- **spells.stet** finds spells, and **verdicts.stet** counts them and judges a window.
+- **spells.stet** finds spells, and **verdicts.stet** counts them and judges a window of one or more flights.
 - **state.stet** has the saved tables, and decides whether to accept a message.
 - **queries.stet**, **listings.stet** and **pages.stet** answer the engineer, and **protocol.stet** parses requests.
 - **talk.stet** takes one datagram to its reply, and **main.stet** owns the socket.
