@@ -162,31 +162,34 @@ A list is `invalid flight` if a name is empty, wrong or repeated, or if the repl
 
 ## What's proved
 
+Here "true" and "real" refer to all the readings that the sensor took, at any rates, including those in lost packets. **A surge between two readings is never seen.** The rules about them suppose a **working sensor**: one that uses the name for just one run, numbers its packets from 0, starts each after the last reading of the one before, and gives the right count in `END`.
+
 **Peaks**
-- **An exact peak is the true one.** Take any flight, at any rates, of which the server holds any of the packets, and either the right count or none. A peak that it calls exact is a real reading at its true time, and no reading in the window is higher, even in the packets that never arrived.
-- **The reply says `exact` if no missing packet could fall within the window,** and the flight isn't disputed, and at no other time. So a complete flight is exact in every window, and a late packet settles a window once the packets around it are unbroken. For a window that runs to `end`, those include the last ones that `END` counts.
+- **An exact peak is the true one.** It's a real reading at its true time, and no reading in the window is higher, even in the packets that never arrived.
+- **The reply says `exact` just when no missing packet could fall within the window** and the flight isn't disputed. So a complete flight is exact in every window, and a late packet settles a window once the packets around it are unbroken. For a window that runs to `end`, those include the last ones that `END` counts.
 - **Whichever version saved the flight,** an exact peak overlooks no packet that its `END` counts. Each has arrived, or is kept out of the window by one that has.
-- Exact or not, the reading given is the highest that has arrived in the window, and the earliest of any that tie. It's `none` only if there are none.
+- Exact or not, the reading given is the highest that's saved in the window, and the earliest of any that tie. It's `none` only if there are none. A refused packet's readings don't count.
 
 **The record and the gaps**
 - A page has each reading and each gap that belongs in it, once and in order of time, and nothing else. A reading's time is its packet's start, plus that packet's spacing for each reading before it.
 - A gap is a whole run of missing packets, and covers just the times at which they could be. The rates play no part.
 - For any window, each line is on this page or in the listing that's asked for next, and never in both. That listing always begins later. This supposes that no message arrives in between.
 
-**Spells and verdicts.** As for peaks, the first three are about any flights of which the server holds any of the packets, and either the right count or none.
-- **`within` is never said if the line passed the limit in the window of any flight in the list,** even in a packet that never arrived.
+**Spells and verdicts**
+- **`within` is never said if any flight in the list had a reading above the limit in the window,** even in a packet that never arrived.
 - **An exact spell is a whole spell of the real flight,** with its true ends and peak.
 - **`spells` and `seconds` are the window's true figures, totaled over the list,** and `min_spells` and `min_seconds` are never above them.
-- Whichever version saved the flights, the verdict and its figures are those that the table above gives for what has arrived. There's a verdict exactly if the server has heard of every flight in the list.
+- Whichever version saved the flights, the verdict and its figures are those that the table above gives for what's saved.
+- A list gets no verdict if the server hasn't heard of one of its flights. Otherwise it gets one, unless the reply is `invalid`, `busy` or `down`. When those are given is only tested.
 - **The order of the names never changes the verdict,** and a list of one flight gets that flight's own verdict.
 - A page of `SPELLS` has each spell and gap that belongs in it, once and in order, with the right ends, peak and reason, and nothing else. Each spell is on this page or in the listing that's asked for next, unchanged, and never in both. That too supposes that no message arrives in between.
 
 **Receiving**
-- **A working sensor is never refused.** Whichever of a real flight's messages arrive, in any order, none is a conflict, and what's saved stays part of that flight. That's what the first proof about peaks needs.
-- A message is a duplicate exactly if it's saved already, and any other is a conflict exactly if it contradicts itself or a saved one. Otherwise it's saved just as it was parsed, and no other packet or end is touched.
-- **Order and repeats make no difference.** A flight is disputed exactly if the messages that it has taken in contradict each other. If they don't, it holds all of them and nothing else.
+- **A working sensor never gets `conflict`,** whichever of its messages arrive and in any order, and all that's saved is part of its real flight. It can still get `invalid` or `down`.
+- A message is a duplicate exactly if it's saved already, and any other is a conflict exactly if it contradicts itself or a saved one. One that's neither is saved just as it was parsed, and no other packet or end is touched.
+- **Order and repeats make no difference.** A flight is disputed exactly if its messages contradict each other. If they don't, it holds all of them and nothing else. A message that got `invalid` doesn't count, and one that got `down` may not.
 - The conflict that disputes a flight is saved with the dispute, as that message's kind and number, and the stage that the flight really had just before it.
-- The sensor's message gets `OK` only after its flight has accepted that very message, and the store has finished a change that returned the same receipt.
+- The sensor's message gets `OK` only after that very message has been accepted, and the store has reported a finished save. That it's then on disk is only tested.
 - Wherever a valid request is cut short, the parser refuses what's left.
 
 **Saved flights,** for every change, including any that's added later
@@ -194,10 +197,10 @@ A list is `invalid flight` if a name is empty, wrong or repeated, or if the repl
 - No change makes a flight's packets disagree with each other or with its end. Its counts of packets and readings are always those of its saved packets. So a status or a listing says `complete` exactly if the flight has its end and every packet, and isn't disputed.
 
 **Panics**
-- No index, sum or range check in the server's own code can fail, apart from a flight's count of packets, readings or spells outgrowing 2⁵⁶, its spells' `seconds` outgrowing the clock, or a list's totals outgrowing 2⁵⁶ spells or 2¹²⁷ nanoseconds. A flight can't have that many readings, its spells don't overlap, and a list has at most 700 names.
+- No index, sum or range check in the server's own code can fail, apart from those on the totals of packets, readings, spells and `seconds`. The protocol's limits keep those in range, but that isn't proved.
 
 ### Where the proofs stop
-- They take the store's word for its tables, and for what "finished" means. They don't rely on the index of start times, which only makes a query faster.
+- They take the store's word for what it holds, and for when a save has finished. They don't rely on the index of start times, which only makes a query faster.
 - They cover the calls that return, and don't rule out a panic in a library.
 - Most suppose that a flight's packets are in order, below its count, and rightly counted. That's proved of a new data folder and of each change, and every earlier version had the same rules, but it isn't checked when a folder is opened.
 - They begin with a parsed request, and end with the readings, gaps, spells and counts that go into a reply. Of the reply's words, they cover only a confirmation's `OK`, a peak's `exact`, a verdict's `within` and a stage's `complete`.
