@@ -24,3 +24,27 @@ None of these is counted as a bug, but each could hurt a user. The worst is firs
 The owner has already accepted that two runs under one name can merge unnoticed (a26cf9e). That now affects `LOAD` too: one run's packet 0, with another's packet 1 and `END`, is `within` whatever the lost packets held.
 
 README.md's `ask` helper can't send the largest packets. It carried 600 readings, but 1,000 got `invalid newline`, and nothing was saved.
+
+## 2027-01-07, second review, of 069e732
+
+**No bug found.** This one looked where the first didn't, and its five questions still stand.
+
+### What was tried
+All of it ran against the built server, over loopback.
+- 150,000 spellings of a number, each as a time and as a tension, over IPv6. They had exponents, signs, long runs of zeros, commas, and values around 2⁶³, 2⁶⁴ and 2¹²⁸. Each was read exactly or refused, as exact fractions said it should be.
+- 260 cases of damage to the `.table` files that hold older packets: flipped bits, zeroed or moved blocks, and files that were cut, swapped or removed, some while in use. The server gave the same answers, said `down`, or refused to start.
+- 40 kills while those files were being written and merged. None of the 84,945 confirmed packets was lost. Neither was any in 30 copies of a folder that was in use, or after a 15 s freeze.
+- Folders of 12,000 packets, left by killing three earlier builds (6d2a5a6, 2038daf and 6b3548d), and then 15 kills each around startup. The answers were unchanged. The first two builds refused a folder with a first conflict, as README.md says.
+- A sensor that can't listen, at 200 packets a second for 70 s, during 32 long `LOAD`s. All 14,000 were confirmed, the slowest in 76 ms. Long queries gave the same answer while 60,000 packets were saved under them, and all 32 got `down` at SIGTERM and SIGINT.
+- An hour's flight with one reading to a packet and 100,000 gaps, where no query took much over 2 s. With memory limited to 32 MB, the server said `down` after about 426,000 flights, and still answered queries.
+
+### For the owner to decide
+None of these is counted as a bug, but each could hurt a user. The worst is first.
+
+1. **Should one bad timestamp throw away the rest of a flight?** A packet whose clock jumps forward is saved, and every good packet after it is then a conflict and isn't. Send `DATA k 0 0 1 100`, `DATA k 1 9000 1 100`, `DATA k 2 2 1 5000` and `DATA k 3 3 1 100`. The last two are refused, and `RECORD k` has neither. With one such start in packet 10 of 600, 589 good packets were dropped, and `GAPS` asked for packets 11 to 599, which can never be accepted. The flight is rightly `disputed`, but if the sensor keeps no copy, its readings are gone. An `END` with too low a count that arrives early does the same.
+2. **Should a flight be `within` after the server has turned away a packet that contradicts it?** Both of these gaps are in NOTES.md, and both need a sensor that reuses a name or miscounts. Send `DATA d 0 0 1 5` and `END d 1`. While the disk can't be written, `DATA d 1 1 1 5000` gets `down`, and `LOAD d 800 650` says `within`, then and after a restart. An extra packet with a reading of `5000.0625` gets `invalid samples`, and leaves its flight `within` too. A sensor that can't listen never learns of either.
+3. **Should there be a way to repair a damaged packet?** After one bit was flipped in a `.table` file, `STATUS` still said `complete`. But `PEAK` and `GAPS` of that whole flight, and a `LOAD` that listed it, said `down`, which reads as "try again". Sending the whole flight again didn't help, since the damaged packet got `down` too. The log says to restore the file from a backup, and warns that all writes will stop, though 792,000 more packets were saved. README.md mentions no backups.
+4. **Should there be a better way to fetch a whole record?** README.md's `record` helper took 246 s for an hour at 1,000 readings a second. A plain client got the same 43,393 pages in 6 s. The helper also never asks twice, so with one reply in 1,000 lost it stopped at reading 94,826 of 3,600,000. It does say so, but it can only start again from 0.
+5. **Should a sensor be refused for too many decimal places?** The spacing at 1,024 readings a second is `0.0009765625`, which is `invalid spacing`, and one reading of `5000.0625` loses its whole packet. README.md gives the limits, but a sensor that can't listen would log nothing at that rate, and nobody would know until the flight was over.
+
+Long queries can hold up a short one with no `busy`. `PEAK` of an hour's flight takes 0.05 s, even behind 8 long `LOAD`s, but it took 19 s behind 16 and 64 s behind 31.
