@@ -447,7 +447,7 @@ test "a list's spells are totaled, in the same window on each flight's own clock
     expect send("LOAD p,q 1000 900") == "OK LOAD p,q 1000 900 0 end exceeded spells=3 seconds=1.5"
     expect send("LOAD q,p 1300 900") == "OK LOAD q,p 1300 900 0 end within"
     expect send("LOAD p,q 1000 900 1 2") == "OK LOAD p,q 1000 900 1 2 exceeded spells=2 seconds=1"
-    expect send("LOAD p,q 1000 900 3 end") == "OK LOAD p,q 1000 900 3 end within"
+    expect send("LOAD p,q 1000 900 3 end") == "OK LOAD p,q 1000 900 3 end no_readings"
     expect send("LOAD p,q 1000 900 4 end") == "OK LOAD p,q 1000 900 4 end no_readings"
   })
 }
@@ -476,6 +476,36 @@ test "one flight's gap, dispute or absence shows in the whole list's answer" {
     expect send("END s 0") == "ERR END s 0 conflict"
     expect send("LOAD p,s 1000 900") == "OK LOAD p,s 1000 900 0 end unknown reason=conflict"
     expect send("LOAD s,zz 1000 900") == "ERR LOAD s,zz 1000 900 0 end no_such_flight"
+  })
+}
+
+fn send_g_and_u() {
+  send_all(["DATA g 0 0 1 100 100", "END g 1", "DATA u 0 1799000000 1 100 5000", "END u 1"])
+}
+
+test "a list doesn't clear a flight whose clock has another origin" {
+  with_server(() => {
+    send_g_and_u()
+    for list in ["g,u", "u,g"] {
+      expect send("LOAD {list} 1000 900 0 60") == "OK LOAD {list} 1000 900 0 60 no_readings"
+    }
+
+    expect send("LOAD g 1000 900 0 60") == "OK LOAD g 1000 900 0 60 within"
+    expect send("LOAD g,u 1000 900") == "OK LOAD g,u 1000 900 0 end exceeded spells=1 seconds=0"
+    expect send("LOAD g,u 5000 900") == "OK LOAD g,u 5000 900 0 end within"
+  })
+}
+
+test "a flight that measured nothing isn't cleared by a list, and hides no spell or gap" {
+  with_server(() => {
+    send_g_and_u()
+    send_all(["END z 0", "DATA o 0 0 1 100"])
+    for list in ["g,z", "z,g"] {
+      expect send("LOAD {list} 1000 900") == "OK LOAD {list} 1000 900 0 end no_readings"
+    }
+
+    expect send("LOAD z,u,g 1000 900") == "OK LOAD z,u,g 1000 900 0 end exceeded spells=1 seconds=0"
+    expect send("LOAD z,o,g 1000 900") == "OK LOAD z,o,g 1000 900 0 end unknown reason=missing"
   })
 }
 
