@@ -91,6 +91,12 @@ pub fn answer_load(
     }
   }
 
+  // A list is `within` exactly if each of its flights would be, if it were asked about alone.
+  claim if state.is_valid() and result is some(text) {
+    text.starts_with("within")
+      == every name in names { Verdict.within.is_due(state, name, thresholds, window) }
+  }
+
   // A list of one flight gets that flight's own verdict.
   claim if state.is_valid() and names is [name] and result is some(text) {
     any verdict: Verdict {

@@ -585,6 +585,9 @@ test "in any order, a list's verdict matches the plain model, and the real fligh
       expect ask(saved, "LOAD {list} {arguments}") == verdict
     }
 
+    expect (ask(saved, "LOAD k,k1,j {arguments}") == "within")
+      == names.all(name => ask(saved, "LOAD {name} {arguments}") == "within")
+
     if verdict.contains("min_") {
       (count, duration) = totals_of(seen, question)
       (true_count, true_duration) = totals_of(flown, question)

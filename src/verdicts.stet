@@ -262,10 +262,14 @@ pub spec fn Verdict.is_true_of(
       figures.spells <= real.spells and figures.duration <= real.duration
     :exceeded(figures) => real.has_figures(figures)
     :no_readings => not real.has_reading
-    :within => every packet in sent {
-      every i in 0..packet.samples.size {
-        if window.from <= packet.true_time(i) <= window.to { packet.samples[i] <= thresholds.limit }
-      }
+    :within => real.has_reading and keeps_to_limit(sent, thresholds, window)
+  }
+}
+
+spec fn keeps_to_limit(sent: [Packet], thresholds: Thresholds, window: Window) -> Bool {
+  every packet in sent {
+    every i in 0..packet.samples.size {
+      if window.from <= packet.true_time(i) <= window.to { packet.samples[i] <= thresholds.limit }
     }
   }
 }

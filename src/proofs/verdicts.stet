@@ -205,7 +205,7 @@ proof fn no_spell_means_within(sent: [Packet], thresholds: Thresholds, window: W
 
   require packets.is_flight(sent), count_of(flown, thresholds, window).spells <= 0
 
-  claim Verdict.within.is_true_of(sent, thresholds, window)
+  claim keeps_to_limit(sent, thresholds, window)
 
   prove every number in 0..sent.size {
     every index in 0..sent[number].samples.size {
