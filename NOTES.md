@@ -17,6 +17,7 @@
 10. `spells` and `seconds` are the window's true figures, totaled over the flights named, and `min_spells` and `min_seconds` are never above the true ones.
 11. Paging never splits, repeats, drops or relabels a spell, and no reply is over 1,400 bytes.
 12. The order of a list's names never changes the verdict, and a list of one flight gets that flight's own verdict.
+13. A list's verdict is `within` exactly if each of its flights, asked alone, is `within`.
 
 ## Other rules
 - If several readings tie for the peak, the earliest is reported.

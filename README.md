@@ -77,7 +77,7 @@ ask LOAD kite,kite-2 900 750             # OK LOAD kite,kite-2 900 750 0 end wit
 ask LOAD kite,kite-2 800 650             # OK LOAD kite,kite-2 800 650 0 end exceeded spells=2 seconds=0.51
 ```
 
-The server doesn't know which flights used a line, so **`within` covers only those that you name.** The reply doesn't say which flight had a spell, a gap or a dispute, or was never heard of. To find it, ask about each one alone.
+The server doesn't know which flights used a line, so **`within` covers only those that you name.** The reply doesn't say which flight had a spell, a gap, a dispute or no readings, or was never heard of. To find it, ask about each one alone.
 
 A list takes as long as its flights do one by one, so raise `ask`'s timeout for long ones. If there are too many names for one reply, ask in parts, and clear the line only if every part is `within`.
 
@@ -143,8 +143,8 @@ Those are the times of its first and last readings, and its highest reading, the
 | Any has a spell in the window, and any has a gap there | `exceeded min_spells=K min_seconds=D` |
 | Any has a spell there | `exceeded spells=K seconds=D` |
 | Any has a gap there | `unknown reason=missing` |
-| Any has a reading there | `within` |
-| Otherwise | `no_readings` |
+| Any has no reading there | `no_readings` |
+| Otherwise | `within` |
 
 K and D are totals over the flights. D is the sum of each spell's `last` minus `first`, so a spell of one reading adds nothing. K counts the spells, but two in the same flight count as one unless a reading at or below `release` has arrived between them, since the missing packets could join them.
 
@@ -177,6 +177,7 @@ Here "true" and "real" refer to all the readings that the sensor took, at any ra
 
 **Spells and verdicts**
 - **`within` is never said if any flight in the list had a reading above the limit in the window,** even in a packet that never arrived.
+- **A list is `within` exactly if each of its flights, asked alone, is `within`.** So each really had a reading in the window.
 - **An exact spell is a whole spell of the real flight,** with its true ends and peak.
 - **`spells` and `seconds` are the window's true figures, totaled over the list,** and `min_spells` and `min_seconds` are never above them.
 - Whichever version saved the flights, the verdict and its figures are those that the table above gives for what's saved.

@@ -503,7 +503,8 @@ fn expected_verdict(flights: [List<Entry>], question: Question, is_disputed: Boo
 
   if count > 0 { return "exceeded spells={count} seconds={seconds(duration)}" }
   if has_gap { return "unknown reason=missing" }
-  if entries.any(entry => entry.is_in(question)) { "within" } else { "no_readings" }
+  if flights.any(flight => not flight.any(entry => entry.is_in(question))) { return "no_readings" }
+  "within"
 }
 
 // Compares the replies with the model's, and with the flight as it was flown.

@@ -43,7 +43,7 @@ pub fn judge_all(
 
   if flights.any(flight => flight.is_disputed) { return :unknown(:conflict) }
 
-  var verdict = Verdict.no_readings
+  var verdict = Verdict.within  // Joining this to any verdict leaves it as it is.
   for at, name in names {
     invariant if saved.is_valid() {
       verdict.fits(seen_total(saved, names[..at], thresholds, window))
@@ -67,7 +67,7 @@ fn Verdict.plus(self, other: Verdict) -> Verdict {
   verdict_on(
     @figures().plus(other.figures()),
     has_gap: @has_gap() or other.has_gap(),
-    has_reading: self is :within or other is :within,
+    has_reading: self is :within and other is :within,
   )
 }
 
@@ -287,7 +287,9 @@ pub spec fn Verdict.is_true_of_all(
     :exceeded_at_least(figures) =>
       figures.spells <= real.spells and figures.duration <= real.duration
     :exceeded(figures) => real.has_figures(figures)
-    :within | :no_readings => every sent in flown { @is_true_of(sent, thresholds, window) }
+    :within => every sent in flown { @is_true_of(sent, thresholds, window) }
+    :no_readings => flown.any(sent => @is_true_of(sent, thresholds, window))
+      and every sent in flown { keeps_to_limit(sent, thresholds, window) }
   }
 }
 
@@ -315,7 +317,7 @@ spec fn total_of(counts: [Count]) -> Count {
   Count {
     spells: counts.sum(count => count.spells),
     duration: counts.sum(count => count.duration),
-    has_reading: counts.any(count => count.has_reading),
+    has_reading: counts.all(count => count.has_reading),
     has_gap: counts.any(count => count.has_gap),
   }
 }
@@ -328,8 +330,8 @@ spec data Count {
   spells: Int = 0,
   duration: Int = 0,
   run: Run? = none,
-  may_join: Bool = false,  // whether a spell has been counted since the last release
-  has_reading: Bool = false,
+  may_join: Bool = false,     // whether a spell has been counted since the last release
+  has_reading: Bool = false,  // in a total, whether every flight has one
   has_gap: Bool = false,
 }
 

@@ -6,7 +6,7 @@ spec fn Count.plus(self, other: Count) -> Count {
   Count {
     spells: @spells + other.spells,
     duration: @duration + other.duration,
-    has_reading: @has_reading or other.has_reading,
+    has_reading: @has_reading and other.has_reading,
     has_gap: @has_gap or other.has_gap,
   }
 }
@@ -132,8 +132,8 @@ pub proof fn total_is_true(
   }
 
   total_is_part(seen, real)
-  if verdict is :within {
-    prove every i in 0..names.size { verdict.is_true_of(flown[i], thresholds, window) } by {
+  if verdict is :within | :no_readings {
+    prove every i in 0..names.size { keeps_to_limit(flown[i], thresholds, window) } by {
       // The total has no spell and no gap, so no flight has. What was seen is then what was flown.
       prove seen[i].spells == 0 and not seen[i].has_gap
       no_spell_means_within(flown[i], thresholds, window)
