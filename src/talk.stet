@@ -27,6 +27,14 @@ pub fn reply_to(datagram: [u8]) -> Text? {
     }
   }
 
+  // Only the parser, which sees nothing that's saved, can call a request invalid. One that it
+  // accepts gets a reply that names it, whatever the answer is.
+  claim if result is some(text) {
+    every protocol.parse(_, _) returned request {
+      text.starts_with("OK {request.subject()} ") or text.starts_with("ERR {request.subject()} ")
+    }
+  }
+
   verb = try protocol.verb_of(datagram)
   request = protocol.parse(verb, datagram) catch part { return invalid_reply(verb, part) }
 
