@@ -1,8 +1,7 @@
 # Notes
 
 ## Open questions
-- Should `LOAD` take a list that's too long for its reply? The ticket has the reply repeat the list, and rule 11 keeps a reply to 1,400 bytes. The rule wins: just where the reply would be longer, it's `invalid flight`. To lift that, the reply would have to shorten the list.
-- Should a flight that's named twice in a list count once? The ticket doesn't say, and counting it twice would break rule 10. For now the list is `invalid flight`, since the repeat may be a slip for a flight that would then go unchecked.
+None.
 
 ## Rules that must always hold
 1. Every reading is at its true time: its packet's start, plus its own packet's spacing for each reading before it.
@@ -18,6 +17,7 @@
 11. Paging never splits, repeats, drops or relabels a spell, and no reply is over 1,400 bytes.
 12. The order of a list's names never changes the verdict, and a list of one flight gets that flight's own verdict.
 13. A list's verdict is `within` exactly if each of its flights, asked alone, is `within`.
+14. Whether a request is `invalid` never depends on what's saved.
 
 ## Other rules
 - If several readings tie for the peak, the earliest is reported.

@@ -79,7 +79,7 @@ ask LOAD kite,kite-2 800 650             # OK LOAD kite,kite-2 800 650 0 end exc
 
 The server doesn't know which flights used a line, so **`within` covers only those that you name.** The reply doesn't say which flight had a spell, a gap, a dispute or no readings, or was never heard of. To find it, ask about each one alone.
 
-A list takes as long as its flights do one by one, so raise `ask`'s timeout for long ones. If there are too many names for one reply, ask in parts, and clear the line only if every part is `within`.
+A list takes as long as its flights do one by one, so raise `ask`'s timeout for long ones. If a list is over 1,200 bytes, ask in parts, and clear the line only if every part is `within`.
 
 ## The protocol
 
@@ -148,7 +148,7 @@ Those are the times of its first and last readings, and its highest reading, the
 
 K and D are totals over the flights. D is the sum of each spell's `last` minus `first`, so a spell of one reading adds nothing. K counts the spells, but two in the same flight count as one unless a reading at or below `release` has arrived between them, since the missing packets could join them.
 
-A list is `invalid flight` if a name is empty, wrong or repeated, or if the reply, which repeats the list, would be over 1,400 bytes. A list of up to 1,200 bytes always fits.
+A list of more than 1,200 bytes, commas included, is `invalid list`. That's checked after the count of words and before the names. Any other is `invalid flight` if a name is empty, wrong or repeated.
 
 ### Errors
 
@@ -192,6 +192,7 @@ Here "true" and "real" refer to all the readings that the sensor took, at any ra
 - The conflict that disputes a flight is saved with the dispute, as that message's kind and number, and the stage that the flight really had just before it.
 - The sensor's message gets `OK` only after that very message has been accepted, and the store has reported a finished save. That it's then on disk is only tested.
 - Wherever a valid request is cut short, the parser refuses what's left.
+- **What's saved never makes a request invalid.** The parser sees only the datagram, and any request that it accepts gets a reply that names it in full, which an `invalid` reply doesn't.
 
 **Saved flights,** for every change, including any that's added later
 - No change alters or removes a packet or an end, or lifts a dispute. None disputes a flight without saving a first conflict, or sets or alters one at any other time. These are also checked on every write.
@@ -204,7 +205,7 @@ Here "true" and "real" refer to all the readings that the sensor took, at any ra
 - They take the store's word for what it holds, and for when a save has finished. They don't rely on the index of start times, which only makes a query faster.
 - They cover the calls that return, and don't rule out a panic in a library.
 - Most suppose that a flight's packets are in order, below its count, and rightly counted. That's proved of a new data folder and of each change, and every earlier version had the same rules, but it isn't checked when a folder is opened.
-- They begin with a parsed request, and end with the readings, gaps, spells and counts that go into a reply. Of the reply's words, they cover only a confirmation's `OK`, a peak's `exact`, a verdict's `within` and a stage's `complete`.
+- They begin with a parsed request, and end with the readings, gaps, spells and counts that go into a reply. Of the reply's words, they cover only the request that it names, a confirmation's `OK`, a peak's `exact`, a verdict's `within` and a stage's `complete`.
 
 ## What's only tested
 
@@ -218,7 +219,7 @@ Here "true" and "real" refer to all the readings that the sensor took, at any ra
 - That the `record` helper prints every page, and fails for a disputed flight. test/readme.stet runs it as it's written above.
 - That a query reads only its window's packets and their neighbors.
 - An hour's flight at 1,000 readings a second goes through the built server in test/run.stet. By hand, a day's flight at that rate took 20 to 30 s to load and about 60 MB of memory, and its peak took about 1 s, or 2 s if the pull was noisy. With up to 43 million spells, `LOAD` took 1.1 to 1.8 times as long as `PEAK`, a page of `SPELLS` that read the whole day took up to 1.5 times as long, and neither took more memory.
-- A list of 334 flights, whose reply is exactly 1,400 bytes, goes through test/run.stet too. By hand, `LOAD` of 20 flights of a day each took 18 to 22 s, in a server that held under 140 MB, and a sensor's packets were meanwhile confirmed within 6 ms.
+- A list of 300 flights, of exactly 1,200 bytes, goes through test/run.stet too. By hand, `LOAD` of 20 flights of a day each took 18 to 22 s, in a server that held under 140 MB, and a sensor's packets were meanwhile confirmed within 6 ms.
 
 ## How it's built
 

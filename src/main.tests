@@ -565,34 +565,6 @@ test "the total of the seconds is exact, even past the clock's range and 64 bits
   })
 }
 
-test "a list is refused just if its reply would be over 1,400 bytes" {
-  (opening, limit, ending) = each(
-    ("OK", 5, "within"),
-    ("OK", 4, "exceeded spells=22 seconds=0"),
-    ("ERR", 4, "no_such_flight"),
-  )
-  size = each(1400, 1401)
-
-  with_server(() => {
-    // The last name is as long as it takes to give the reply that size.
-    var names = List.filled_by(21, i => i.zero_pad(62))
-    names.push("k".repeat(size - "{opening} LOAD {names.join(",")}, 4 4 0 end {ending}\n".size))
-    for name in names[if opening == "OK" { 0 } else { 1 }..] {
-      _ = send("DATA {name} 0 0 1 5")
-      _ = send("END {name} 1")
-    }
-
-    request = "LOAD {names.join(",")} {limit} 4 0 end"
-    expected: Text = if size == 1400 {
-      "{opening} {request} {ending}"
-    } else {
-      "ERR LOAD invalid flight"
-    }
-
-    expect send(request) == expected
-  })
-}
-
 // Returns the names from kite-7.boot-000 on, which take 16 bytes each with a comma.
 fn boots(count: Int) -> List<Text> { List.filled_by(count, i => "kite-7.boot-{i.zero_pad(3)}") }
 
@@ -637,7 +609,7 @@ test "a list's length is checked after the count of words, and before the names"
 test "a list that fills a datagram is refused" {
   with_server(() => {
     names = List.filled_by(10_900, i => i.zero_pad(5))
-    expect send("LOAD {names.join(",")} 4 4") == "ERR LOAD invalid flight"
+    expect send("LOAD {names.join(",")} 4 4") == "ERR LOAD invalid list"
   })
 }
 

@@ -8,7 +8,8 @@ import ./spells { Thresholds }
 import ./state { FlightName, FlightNames, Message }
 import ./timeline { Window }
 
-pub const max_reply_size = 1_400
+// A reply repeats its list of flights. This leaves room for any verdict, within 1,400 bytes.
+const max_list_size = 1_200
 
 type Seconds = Decimal(9)
 
@@ -35,6 +36,7 @@ pub type Request =
 pub type Invalid =
   | newline
   | arguments
+  | list
   | flight
   | sequence
   | start
@@ -141,9 +143,9 @@ fn parse_request(verb: Verb, name: Str, words: [Str]) -> Request fails Invalid {
 fn parse_flight(word: Str) -> FlightName fails Invalid { FlightName.of(word) else fail :flight }
 
 fn parse_flights(word: Str) -> FlightNames fails Invalid {
-  claim if fails { fails :flight }
+  claim if word.size > 1_200 { fails :list } else { succeeds or fails :flight }
 
-  if word.size > max_reply_size { fail :flight }  // No reply could repeat it.
+  if word.size > max_list_size { fail :list }
   FlightNames.of(word.split(',').map(name => parse_flight(name))) else fail :flight
 }
 

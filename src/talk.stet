@@ -5,7 +5,7 @@ import tasks
 import server/rules
 import server/saved_state
 import server/store
-import ./protocol { Invalid, max_reply_size, Request, Verb }
+import ./protocol { Request }
 import ./queries
 import ./state { database, FlightName, Message, Receipt, State }
 
@@ -36,7 +36,9 @@ pub fn reply_to(datagram: [u8]) -> Text? {
   }
 
   verb = try protocol.verb_of(datagram)
-  request = protocol.parse(verb, datagram) catch part { return invalid_reply(verb, part) }
+  request = protocol.parse(verb, datagram) catch part {
+    return "ERR {verb.word} invalid {part.name}\n"
+  }
 
   // If a change can't read a row, the store stops its task. That mustn't be the one that replies.
   outcome = tasks.isolated(() => carry_out(request)) catch e {
@@ -45,16 +47,11 @@ pub fn reply_to(datagram: [u8]) -> Text? {
     Outcome.refused("down")
   }
 
-  reply = match outcome {
+  match outcome {
     :ok(answer) => "OK {request.subject()} {answer}\n"
     :refused(reason) => "ERR {request.subject()} {reason}\n"
   }
-
-  // A reply repeats its list of flights, which may leave no room for the answer.
-  if verb is :load and reply.size > max_reply_size { invalid_reply(verb, :flight) } else { reply }
 }
-
-fn invalid_reply(verb: Verb, part: Invalid) -> Text { "ERR {verb.word} invalid {part.name}\n" }
 
 fn carry_out(request: Request) -> Outcome {
   claim if succeeds and result is :ok(_) and request is :report(flight, message) {

@@ -80,9 +80,9 @@ fn Verdict.has_gap(self) -> Bool { self is :exceeded_at_least(_) | :unknown(:mis
 fn Figures.plus(self, other: Figures) -> Figures {
   Figures {
     spells: Size.of(@spells + other.spells)
-      else panic("a request names at most 700 flights, of under 2^42 readings each"),
+      else panic("a request names at most 600 flights, of under 2^42 readings each"),
     duration: @duration.checked_add(other.duration)
-      else panic("a request names at most 700 flights, of under 2^62 nanoseconds each"),
+      else panic("a request names at most 600 flights, of under 2^62 nanoseconds each"),
   }
 }
 

@@ -65,19 +65,22 @@ fn check_overloads(socket: net.Socket) {
   )
 }
 
-// The reply is exactly 1,400 bytes.
 fn check_longest_list(socket: net.Socket) {
   var list: Text = "kite"
-  for number in 0..333 {
-    name = number.zero_pad(if number == 0 { 5 } else { 3 })
+  for number in 0..299 {
+    name = number.zero_pad(3)
     expect_reply(socket, "DATA {name} 0 0 1 3500 3500", "OK DATA {name} 0 stored")
     expect_reply(socket, "END {name} 1", "OK END {name} 1 stored")
     list.add(",{name}")
   }
 
-  reply = "OK LOAD {list} 3000 2000 0 end exceeded spells=335 seconds=1933.998"
-  if reply.size + 1 != 1_400 { panic("the reply would have {reply.size + 1} bytes") }
-  expect_reply(socket, "LOAD {list} 3000 2000", reply)
+  if list.size != 1_200 { panic("the list has {list.size} bytes") }
+  expect_reply(
+    socket,
+    "LOAD {list} 3000 2000",
+    "OK LOAD {list} 3000 2000 0 end exceeded spells=301 seconds=1899.998",
+  )
+  expect_reply(socket, "LOAD {list}0 3000 2000", "ERR LOAD invalid list")
 }
 
 fn check_last_minute(socket: net.Socket) {
