@@ -5,8 +5,9 @@ import tasks
 // A request and the built server's reply to it, each with its newline.
 pub data Exchange { request: Text, reply: Text }
 
-// What becomes of one reply.
-pub type Fate = delivered | lost
+// What becomes of one reply. It comes behind another if that one was late or repeated, and its port
+// has been used again.
+pub type Fate = delivered | lost | twice | behind(Text)
 
 // Runs the client against a port that replays these exchanges. The replies meet these fates in
 // turn, and any more are delivered. Returns the number of requests that the client sent.
@@ -25,6 +26,8 @@ fn replay(socket: net.Socket, exchanges: [Exchange], fates: [Fate]) -> Int {
       else panic("nothing answers {bytes.utf8_lossy()}")
     fate = fates.get(requests) else :delivered
     requests += 1
+    if fate is :behind(stray) { _ = Udp.reply(socket, peer, stray) }
+    if fate is :twice { _ = Udp.reply(socket, peer, exchange.reply) }
     if fate is not :lost { _ = Udp.reply(socket, peer, exchange.reply) }
   }
 }

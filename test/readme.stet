@@ -17,13 +17,16 @@ fn helper(name: Str) -> Text {
   "{opening}{rest.cut_text(closing).0}{closing}"
 }
 
-fn expect_record(port: net.Port, flight: Str, lines: Str, warning: Str, code: Int) {
-  ask = helper("ask").replace("/9000", "/{port}")
-  script = "{ask}{helper("record")}record {flight}"
-  ran = exec.run(exec.any_program("bash", ["-c", script]), timeout: 120s) catch e {
+// Runs commands that may use the helpers.
+fn run_bash(port: net.Port, commands: Str) -> exec.RunResult {
+  script = "{helper("ask").replace("/9000", "/{port}")}{helper("record")}{commands}"
+  exec.run(exec.any_program("bash", ["-c", script]), timeout: 120s) catch e {
     panic("bash didn't finish: {e}")
   }
+}
 
+fn expect_record(port: net.Port, flight: Str, lines: Str, warning: Str, code: Int) {
+  ran = run_bash(port, "record {flight}")
   output = ran.unchecked_output.utf8_lossy()
   errors = ran.error.utf8_lossy()
   if output != lines {
@@ -59,16 +62,59 @@ fn lines_of(pages: [Exchange]) -> Text {
 
 const no_reply = "the record stops short: no reply\n"
 
-// Each loss takes `ask`'s whole timeout, so these run side by side.
-fn check_second_page_lost(pages: [Exchange], lines: Str) {
-  _ = tasks.all(
-    () => with_link(pages, [:delivered, :lost], port => expect_record(port, "e", lines, "", 0)),
-    () => with_link(
-      pages,
-      [Fate.delivered] + List.filled(5, Fate.lost),
-      port => expect_record(port, "e", lines_of(pages[..1]), no_reply, 1),
-    ),
+// Each try at a page meets the next of its fates, and there are five tries at most.
+fn check_link(pages: [Exchange], fates_by_page: [List<Fate>]) {
+  var fates = List<Fate>(), fetched = 0
+  for number in 0..pages.size {
+    tries = (copy fates_by_page.get(number) else []) + [Fate.delivered]
+    answered = tries.first_items(5).find_where(fate => fate is :delivered | :twice)
+    fates.extend(tries[..(answered else 4) + 1])
+    if answered is none { break }
+    fetched += 1
+  }
+
+  (warning, code) = if fetched == pages.size { ("", 0) } else { (no_reply, 1) }
+  requests = with_link(
+    pages,
+    fates,
+    port => expect_record(port, "e", lines_of(pages[..fetched]), warning, code),
   )
+  if requests != fates.size {
+    panic("record sent {requests} requests, and not {fates.size}")
+  }
+}
+
+// Replies to other requests, which could be taken for this page.
+fn strays(pages: [Exchange], number: Int) -> List<Fate> {
+  page = pages[number]
+  earlier = pages[(number - 1).floor_mod(pages.size)]
+  [
+    copy earlier.reply,
+    copy pages[(number + 1) % pages.size].reply,
+    "ERR {earlier.request.trim()} busy\n",
+    "OK {page.request.trim().replace(" e ", " e2 ")} complete\ndone\n",
+    "OK {page.request.trim().replace(" end", " 2000")} complete\ndone\n",
+    "OK {page.request.trim().replace("RECORD", "GAPS")} complete\ndone\n",
+    "ERR LOAD invalid list\n",
+  ].map(reply => Fate.behind(reply))
+}
+
+fn check_bad_links(pages: [Exchange]) {
+  var links = List<List<List<Fate>>>()
+  for number in [0, 1, pages.size - 1] {
+    for fate in [Fate.lost, Fate.twice] + strays(pages, number) {
+      for count in [1, 4, 5] {
+        links.push(List.filled(number, List<Fate>()) + [List.filled(count, fate)])
+      }
+    }
+  }
+
+  // The tries are counted afresh for each page.
+  links.push(List.filled(5, [Fate.lost, Fate.twice]))
+  links.push(List.filled_by(pages.size, number => copy strays(pages, number)[..4]))
+
+  // Each loss takes `ask`'s whole timeout, so these run side by side.
+  _ = tasks.map(links, max_tasks: 16, fates => check_link(pages, fates))
 }
 
 fn main() {
@@ -86,11 +132,13 @@ fn main() {
   expect_reply(socket, "DATA e 0 0 1{samples}", "OK DATA e 0 stored")
   expect_reply(socket, "END e 1", "OK END e 1 stored")
   expect_record(port, "e", lines, "", 0)
-  check_second_page_lost(fetch_pages(socket, "e"), lines)
+  check_bad_links(fetch_pages(socket, "e"))
+  if run_bash(port, "record e > /dev/full").code() != 1 { panic("record hid a failure to print") }
 
   expect_reply(socket, "END e 0", "ERR END e 0 conflict")
   expect_record(port, "e", lines, "the flight is disputed, so its record may be wrong\n", 1)
 
   expect_record(port, "f", "", "the record stops short: ERR RECORD f 0 end no_such_flight\n", 1)
+  expect_record(port, "a/b", "", "the record stops short: ERR RECORD invalid flight\n", 1)
   if exec.stop(server, :term, 10s) is not :exited(0) { panic("the server didn't stop cleanly") }
 }
