@@ -18,6 +18,7 @@ None.
 12. The order of a list's names never changes the verdict, and a list of one flight gets that flight's own verdict.
 13. A list's verdict is `within` exactly if each of its flights, asked alone, is `within`.
 14. Whether a request is `invalid` never depends on what's saved.
+15. When README.md's `record` helper succeeds, it has printed every line of the record once, in order.
 
 ## Other rules
 - If several readings tie for the peak, the earliest is reported.
@@ -35,3 +36,4 @@ None.
 - `SPELLS` and `LOAD` count their words before they check the flight's name. The other requests check the name first.
 - `LOAD` sees all of its flights as they were at one moment, and counts as one query toward `busy`.
 - If one of a list's flights can't be read, the reply is `down`, unless another is disputed or has never been heard of. Those answers need no packets.
+- `record` takes a reply to some other request as no reply, which uses up one of that page's five tries. An error for the page itself, even `busy` or `down`, stops it at once, and so does output that can't be written.
