@@ -1,4 +1,4 @@
-// Runs README.md's `record` helper against the built server. Only its port is changed.
+// Runs README.md's helpers against the built server. Only their port is changed.
 import exec
 import net
 import settings
@@ -117,10 +117,25 @@ fn check_bad_links(pages: [Exchange]) {
   _ = tasks.map(links, max_tasks: 16, fates => check_link(pages, fates))
 }
 
+fn expect_output(port: net.Port, commands: Str, expected: Str) {
+  ran = run_bash(port, commands)
+  output = ran.unchecked_output.utf8_lossy()
+  if output != expected or ran.code() != 0 {
+    panic("expected {expected}, but got {output}{ran.error.utf8_lossy()} and code {ran.code()}")
+  }
+}
+
+fn check_largest_packet(port: net.Port) {
+  samples = " -999999999.999".repeat(1_000)
+  expect_output(port, "ask DATA big 0 0 0.001{samples}", "OK DATA big 0 stored\n")
+  expect_output(port, "ask STATUS big", "OK STATUS big open packets=1/? readings=1000\n")
+}
+
 fn main() {
   port = settings.port("PORT") else panic("PORT isn't set")
   server = start_server(port)
   socket = connect(port)
+  check_largest_packet(port)
 
   // These take several pages.
   var samples = "", lines = ""
