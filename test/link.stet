@@ -23,7 +23,7 @@ fn replay(socket: net.Socket, exchanges: [Exchange], fates: [Fate]) -> Int {
     var bytes = List<u8>()
     :ok(_, peer) = Udp.receive(socket, edit bytes, 65_535) else return requests
     exchange = exchanges.first_where(known => known.request.bytes == bytes)
-      else panic("nothing answers {bytes.utf8_lossy()}")
+      else panic("nothing answers this datagram of {bytes.size} bytes")
     fate = fates.get(requests) else :delivered
     requests += 1
     if fate is :behind(stray) { _ = Udp.reply(socket, peer, stray) }

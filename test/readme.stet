@@ -131,10 +131,32 @@ fn check_largest_packet(port: net.Port) {
   expect_output(port, "ask STATUS big", "OK STATUS big open packets=1/? readings=1000\n")
 }
 
+const max_datagram_size = 65_507
+
+fn request_of(size: Int) -> Text { "123456789 ".repeat(size / 10) + "x".repeat(size % 10) }
+
+// A writer's buffer is likely to be a power of two in size.
+fn check_request_sizes() {
+  var sizes: List<Int> = [max_datagram_size]
+  for bits in 1..16 { sizes.extend([(1 << bits) - 1, 1 << bits, (1 << bits) + 1]) }
+  for size in sizes {
+    request = request_of(size - 1)
+    exchange = Exchange { request: "{request}\n", reply: "whole\n" }
+    sent = with_link([exchange], [], port => expect_output(port, "ask '{request}'", "whole\n"))
+    if sent != 1 { panic("a request of {size} bytes took {sent} datagrams") }
+  }
+
+  // Any piece that was sent of a longer one would stop the link.
+  for size in [max_datagram_size + 1, 70_000] {
+    _ = with_link([], [], port => expect_output(port, "! ask '{request_of(size - 1)}'", ""))
+  }
+}
+
 fn main() {
   port = settings.port("PORT") else panic("PORT isn't set")
   server = start_server(port)
   socket = connect(port)
+  check_request_sizes()
   check_largest_packet(port)
 
   // These take several pages.
