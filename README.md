@@ -12,7 +12,11 @@ Flights are saved in the `--data` folder, and SIGTERM stops the server once it h
 Try it from bash. Here packet 1, which has the launch's peak, arrives late:
 
 ```bash
-ask() { { echo "$*" >&3; timeout 5 dd bs=1400 count=1 status=none <&3; } 3<>/dev/udp/127.0.0.1/9000; }
+ask() {
+  # Each write is a datagram, so dd gathers the whole request into one.
+  { dd obs=65536 status=none <<< "$*" >&3 && timeout 5 dd bs=1400 count=1 status=none <&3; } \
+    3<>/dev/udp/127.0.0.1/9000
+}
 
 ask DATA kite 0 0 1 100 120 110         # OK DATA kite 0 stored
 ask DATA kite 2 3 0.5 640 300           # OK DATA kite 2 stored
@@ -32,7 +36,7 @@ This prints a whole flight's record, however many pages it has. It asks up to fi
 
 ```bash
 record() {
-  local from=0 request page try
+  local from=0 request try page lines last
   while true; do
     request="RECORD $1 $from end"
     for try in 1 2 3 4 5; do
@@ -42,13 +46,14 @@ record() {
       page=  # There was no reply, or a late one to some other request.
     done
     [[ $page == OK* ]] || break
-    sed '1d;$d' <<< "$page" || return 1
-    if [[ $page == *done ]]; then
+    lines=${page#*$'\n'} last=${page##*$'\n'}
+    printf %s "${lines%"$last"}" || return 1
+    if [[ $last == done ]]; then
       [[ ${page%%$'\n'*} != *" disputed" ]] && return
       echo "the flight is disputed, so its record may be wrong" >&2
       return 1
     fi
-    from=${page##* }
+    from=${last#next }
   done
   echo "the record stops short: ${page:-no reply}" >&2
   return 1
@@ -224,7 +229,7 @@ Here "true" and "real" refer to all the readings that the sensor took, at any ra
 - That if packets arrive between a listing's pages, each reading is still listed once, or else its gap is. There's no such promise for spells, since a late packet can join them, so list those again from the start.
 - That the store behaves as the proofs assume. Random flights are compared with plain models, both in memory and through the whole server, on a simulated disk that loses power.
 - That data from earlier versions opens. test/old_data.stet runs the built server on folders that two of them wrote.
-- That the `record` helper prints every line once and in order, or else fails, even if replies are lost, late or repeated, and that it fails for a disputed flight. test/readme.stet runs it as it's written above.
+- That the `record` helper prints every line once and in order, or else fails, even if replies are lost, late or repeated, and that it fails for a disputed flight. That `ask` sends any request that fits in a datagram, whole. test/readme.stet runs both as they're written above.
 - That a query reads only its window's packets and their neighbors.
 - An hour's flight at 1,000 readings a second goes through the built server in test/run.stet. By hand, a day's flight at that rate took 20 to 30 s to load and about 60 MB of memory, and its peak took about 1 s, or 2 s if the pull was noisy. With up to 43 million spells, `LOAD` took 1.1 to 1.8 times as long as `PEAK`, a page of `SPELLS` that read the whole day took up to 1.5 times as long, and neither took more memory.
 - A list of 300 flights, of exactly 1,200 bytes, goes through test/run.stet too. By hand, `LOAD` of 20 flights of a day each took 18 to 22 s, in a server that held under 140 MB, and a sensor's packets were meanwhile confirmed within 6 ms.

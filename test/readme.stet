@@ -175,6 +175,9 @@ fn main() {
   expect_reply(socket, "END e 0", "ERR END e 0 conflict")
   expect_record(port, "e", lines, "the flight is disputed, so its record may be wrong\n", 1)
 
+  expect_reply(socket, "END z 0", "OK END z 0 stored")
+  expect_record(port, "z", "", "", 0)
+
   expect_record(port, "f", "", "the record stops short: ERR RECORD f 0 end no_such_flight\n", 1)
   expect_record(port, "a/b", "", "the record stops short: ERR RECORD invalid flight\n", 1)
   if exec.stop(server, :term, 10s) is not :exited(0) { panic("the server didn't stop cleanly") }
