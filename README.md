@@ -94,6 +94,33 @@ The server doesn't know which flights used a line, so **`within` covers only tho
 
 A list takes as long as its flights do one by one, so raise `ask`'s timeout for long ones. If a list is over 1,200 bytes, ask in parts, and clear the line only if every part is `within`.
 
+## Keeping the flights safe
+
+Back the data folder up after each day's flying. For a backup or a restore, **first stop the server,** with Ctrl-C or SIGTERM, and wait until it has exited. Run the commands in the folder that holds `data`, and start the server again afterward. They need GNU's `mv`, as on Linux.
+
+To back up:
+
+```bash
+(umask 077 && tar -czf backup.part -C data .) && sync &&
+  mv --backup=numbered backup.part backup.tar.gz && sync && echo "backed up"
+```
+
+Once it says `backed up`, copy `backup.tar.gz` to another machine. Earlier backups are kept as `backup.tar.gz.~1~` and so on. Hold on to some, since a backup also copies any damage that nobody has noticed yet.
+
+To restore, with the backup that you want as `backup.tar.gz`:
+
+```bash
+gzip -t backup.tar.gz && rm -rf data.part && mkdir data.part &&
+  tar -xzpf backup.tar.gz -C data.part && sync &&
+  mv -T --backup=numbered data.part data && sync && echo "restored"
+```
+
+That refuses a backup that was cut short or has been damaged since it was made, and leaves `data` alone. Otherwise any folder that was there is kept, as `data.~1~` and so on.
+
+**An unfinished copy of the folder may open without its latest messages,** and the server can't tell. If one of those disputed a flight, that flight can now be `within`. So never use a copy that was interrupted, or made while the server was running. A whole backup also lacks everything that arrived after it, including disputes, so have those messages sent again before you trust a verdict.
+
+**A `down` that persists can mean damage on disk,** which asking again, restarting or sending the packets again won't repair. `STATUS` reads no packets, so it may still say `complete`. Look in the server's log, which is its standard error, for the word `damaged`, as in `store: 9841189586.table is damaged`. That file is in `data/store`. Damage that's found at startup stops the server with exit code 4. In either case, restore a backup from before the damage.
+
 ## The protocol
 
 A request is one datagram, holding one line of words that ends with a newline. A datagram that doesn't end with a newline, or has a second one, is `invalid newline`. A request gets one datagram in reply, of at most 1,400 bytes, which begins with `OK` or `ERR` and says which request it answers. Any request can safely be sent again. A datagram that doesn't begin with one of the words below gets no reply.
@@ -171,7 +198,7 @@ A list of more than 1,200 bytes, commas included, is `invalid list`. That's chec
 | `conflict` | The message can't be true along with the earlier ones. It reuses a number for other readings, is out of order in time, or disagrees with the count. It isn't saved. |
 | `no_such_flight` | Nothing has arrived under that name, or under one of a list's names. |
 | `busy` | 32 queries are already running. Ask again. The sensor never gets this. |
-| `down` | The disk failed, or the server is out of room or stopping. A message may or may not have been saved, so send it again. |
+| `down` | The disk failed, or the server is out of room or stopping. A message may or may not have been saved, so send it again. If it persists, the data may be damaged: see [Keeping the flights safe](#keeping-the-flights-safe). |
 
 ## What's proved
 
@@ -230,6 +257,7 @@ Here "true" and "real" refer to all the readings that the sensor took, at any ra
 - That the store behaves as the proofs assume. Random flights are compared with plain models, both in memory and through the whole server, on a simulated disk that loses power.
 - That data from earlier versions opens. test/old_data.stet runs the built server on folders that two of them wrote.
 - That the `record` helper prints every line once and in order, or else fails, even if replies are lost, late or repeated, and that it fails for a disputed flight. That `ask` sends any request that fits in a datagram, whole. test/readme.stet runs both as they're written above.
+- That a backup restores a flight with its dispute, and that an unfinished backup or restore replaces nothing. test/backup.stet runs the commands as they're written above. What the log says of damage was only seen by hand.
 - That a query reads only its window's packets and their neighbors.
 - An hour's flight at 1,000 readings a second goes through the built server in test/run.stet. By hand, a day's flight at that rate took 20 to 30 s to load and about 60 MB of memory, and its peak took about 1 s, or 2 s if the pull was noisy. With up to 43 million spells, `LOAD` took 1.1 to 1.8 times as long as `PEAK`, a page of `SPELLS` that read the whole day took up to 1.5 times as long, and neither took more memory.
 - A list of 300 flights, of exactly 1,200 bytes, goes through test/run.stet too. By hand, `LOAD` of 20 flights of a day each took 18 to 22 s, in a server that held under 140 MB, and a sensor's packets were meanwhile confirmed within 6 ms.
