@@ -1,5 +1,7 @@
 # Reviews
 
+The owner has since decided every question in the two reviews of 2027-01-07. README.md and NOTES.md say what holds now.
+
 ## 2027-01-07, of dda1b61
 
 **No bug found.**
