@@ -1,21 +1,9 @@
 // These tests run the real main on a simulated network, disk and clock.
 import sim
-import server/scenarios {
-  checkpoint, kill, power_loss, send_sigterm, set_disk_fault, start, udp_connect_to, wait,
-  write_bytes,
-}
+import server/scenarios { checkpoint, kill, power_loss, send_sigterm, set_disk_fault, start, wait }
+import ./helpers/server { send, send_all, with_server }
 
 with scenarios
-
-fn with_server(scenario: fn()) {
-  scenarios.run(main, settings: ["--listen", "127.0.0.1:8090"], scenario)
-}
-
-// Sends one datagram, and returns the reply, which is empty if there wasn't one.
-fn send(request: Str, client: Str = "client") -> Text {
-  udp_connect_to(client, 8090)
-  write_bytes(client, "{request}\n", 15s).bytes().utf8_lossy().trim_end()
-}
 
 test "a packet is stored once, and a different one can't take its number" {
   with_server(() => {
@@ -115,7 +103,7 @@ test "whenever a shutdown comes, a request that's under way gets its usual reply
   delay = each(10ms, 900ms, 7s)
 
   with_server(() => {
-    _ = send("DATA kite 0 0 1 10")
+    send_all(["DATA kite 0 0 1 10"])
     set_disk_fault(:slow(sync_time))
     (reply, _) = tasks.all(
       () => send(request),
@@ -157,8 +145,8 @@ test "a flight is complete once its end and all of its packets have arrived, in 
 
 test "an end has to agree with the packets, and with an earlier end" {
   with_server(() => {
-    for name in ["a", "b", "c"] { _ = send("DATA {name} 1 5 1 7") }
-    for name in ["b", "c"] { _ = send("END {name} 2") }
+    for name in ["a", "b", "c"] { send_all(["DATA {name} 1 5 1 7"]) }
+    for name in ["b", "c"] { send_all(["END {name} 2"]) }
 
     expect send("END a 1") == "ERR END a 1 conflict"
     expect send("END b 3") == "ERR END b 3 conflict"
@@ -174,7 +162,7 @@ test "an end has to agree with the packets, and with an earlier end" {
 
 test "a flight that was complete says so when its name is used again" {
   with_server(() => {
-    for request in ["DATA a 0 0 1 100 120", "DATA a 1 2 1 900 300", "END a 2"] { _ = send(request) }
+    send_all(["DATA a 0 0 1 100 120", "DATA a 1 2 1 900 300", "END a 2"])
     expect send("STATUS a") == "OK STATUS a complete packets=2/2 readings=4"
     expect send("DATA a 0 0 1 3 4") == "ERR DATA a 0 conflict"
     expect send("STATUS a")
@@ -185,7 +173,7 @@ test "a flight that was complete says so when its name is used again" {
 
 test "neither a later message nor a restart changes a flight's first conflict" {
   with_server(() => {
-    for request in ["DATA b 0 0 1 100 120", "DATA b 1 2 1 900 300"] { _ = send(request) }
+    send_all(["DATA b 0 0 1 100 120", "DATA b 1 2 1 900 300"])
     expect send("DATA b 1 2 1 1500 2000") == "ERR DATA b 1 conflict"
     expect send("END b 2") == "OK END b 2 stored"
     expect send("END b 5") == "ERR END b 5 conflict"
@@ -200,7 +188,7 @@ test "neither a later message nor a restart changes a flight's first conflict" {
 
 test "the first conflict can be an end" {
   with_server(() => {
-    for request in ["DATA c 0 0 1 10", "END c 3"] { _ = send(request) }
+    send_all(["DATA c 0 0 1 10", "END c 3"])
     expect send("END c 0") == "ERR END c 0 conflict"
     expect send("STATUS c")
       == "OK STATUS c disputed packets=1/3 readings=1 first_conflict=END:0 was=incomplete"
@@ -217,11 +205,10 @@ test "a flight whose very first message is a conflict was open" {
 
 test "a peak is only a lower bound until a late packet fills the gap" {
   with_server(() => {
-    _ = send("DATA kite 0 0 1 100 120 110")
-    _ = send("DATA kite 2 3 0.5 640 300")
+    send_all(["DATA kite 0 0 1 100 120 110", "DATA kite 2 3 0.5 640 300"])
     expect send("PEAK kite 1 3") == "OK PEAK kite 1 3 unknown lower_bound=640 at=3 reason=missing"
 
-    _ = send("DATA kite 1 2.1 0.01 500 812.5 700")
+    send_all(["DATA kite 1 2.1 0.01 500 812.5 700"])
     expect send("PEAK kite 1 3") == "OK PEAK kite 1 3 exact peak=812.5 at=2.11"
   })
 }
@@ -230,8 +217,7 @@ test "a page of the record fits in 1,400 bytes, even with the longest name and n
   with_server(() => {
     name = "k".repeat(64)
     first = "3999999990.000000001"
-    _ = send("END {name} 2")
-    _ = send("DATA {name} 0 {first} 0.00000001{" -999999999.999".repeat(1000)}")
+    send_all(["END {name} 2", "DATA {name} 0 {first} 0.00000001{" -999999999.999".repeat(1000)}"])
     reply = send("RECORD {name} {first} 3999999999.999999999")
     expect reply.lines()[1] == "{first} -999999999.999"
     expect reply.ends_with("\nnext 3999999990.000000331") and reply.size < 1400
@@ -242,7 +228,7 @@ test "a page of gaps fits in 1,400 bytes too" {
   with_server(() => {
     name = "k".repeat(64)
     for pair in 0..20 {
-      _ = send("DATA {name} {4_000_000_000 + 2 * pair} {3_999_999_000 + pair}.000000001 1 5")
+      send_all(["DATA {name} {4_000_000_000 + 2 * pair} {3_999_999_000 + pair}.000000001 1 5"])
     }
 
     reply = send("GAPS {name} 3999999000.000000001 3999999999.999999999")
@@ -255,7 +241,7 @@ test "a page of gaps fits in 1,400 bytes too" {
 // With `only: []` there are no faults, and just the order of the server's tasks changes.
 test "when copies of packets arrive at once, each is stored once, and no early peak is exact" {
   with_server(() => {
-    _ = send("END kite 2")
+    send_all(["END kite 2"])
     requests = ["DATA kite 0 0 1 5", "DATA kite 1 1 1 9", "DATA kite 1 1 1 9", "PEAK kite"]
     replies = simulate(only: [], () => tasks.map_index(4, i => send(requests[i], "client-{i}")))
 
@@ -280,7 +266,7 @@ test "when two packets that overlap arrive at once, only one is stored" {
 // As below, `simulate` tries a fault at each write and sync.
 test "whatever fails as two conflicts arrive at once, a dispute is saved with one of them" {
   with_server(() => {
-    for request in ["DATA kite 0 0 1 5", "END kite 1"] { expect send(request).starts_with("OK") }
+    send_all(["DATA kite 0 0 1 5", "END kite 1"])
     requests = ["DATA kite 0 0 1 9", "END kite 2"]
     replies = simulate(() => tasks.map_index(2, i => send(requests[i], "sensor-{i}")))
     power_loss()
@@ -302,7 +288,7 @@ test "whatever fails as two conflicts arrive at once, a dispute is saved with on
 // since "duplicate" is a confirmation too.
 test "whatever fails, a packet is saved whole or leaves a gap, and a confirmed one is kept" {
   with_server(() => {
-    for request in ["DATA kite 0 0 1 5", "END kite 2"] { expect send(request).starts_with("OK") }
+    send_all(["DATA kite 0 0 1 5", "END kite 2"])
     late = "DATA kite 1 1 1 9 8"
     replies = simulate(() => tasks.map_index(2, i => send(late, "sensor-{i}")))
     power_loss()
@@ -322,10 +308,6 @@ test "whatever fails, a packet is saved whole or leaves a gap, and a confirmed o
 }
 
 // ## Spells and the verdict on the load
-
-fn send_all(requests: [Str]) {
-  for request in requests { expect send(request).ends_with(" stored") }
-}
 
 test "a spell lasts while the pull stays above its release, across packets and rates" {
   with_server(() => {
@@ -432,7 +414,8 @@ test "a query about overloads fails as any other does" {
 
 // ## One verdict on several flights
 
-fn send_p_and_q() {
+// Both are complete. Over a limit of 1000, p has one spell and q has two, and neither passes 1300.
+fn send_overloaded_flights() {
   send_all([
     "DATA p 0 0 1 100 1200 1100 200",
     "END p 1",
@@ -443,7 +426,7 @@ fn send_p_and_q() {
 
 test "a list's spells are totaled, in the same window on each flight's own clock" {
   with_server(() => {
-    send_p_and_q()
+    send_overloaded_flights()
     expect send("LOAD p,q 1000 900") == "OK LOAD p,q 1000 900 0 end exceeded spells=3 seconds=1.5"
     expect send("LOAD q,p 1300 900") == "OK LOAD q,p 1300 900 0 end within"
     expect send("LOAD p,q 1000 900 1 2") == "OK LOAD p,q 1000 900 1 2 exceeded spells=2 seconds=1"
@@ -454,7 +437,7 @@ test "a list's spells are totaled, in the same window on each flight's own clock
 
 test "a spell never runs from one flight into another" {
   with_server(() => {
-    send_p_and_q()
+    send_overloaded_flights()
     send_all(["DATA r 0 2.5 1 1400 1000 100", "END r 1"])
     expect send("LOAD q,r 1000 900") == "OK LOAD q,r 1000 900 0 end exceeded spells=3 seconds=1.5"
     expect send("LOAD r,p,q 1000 900")
@@ -464,7 +447,7 @@ test "a spell never runs from one flight into another" {
 
 test "one flight's gap, dispute or absence shows in the whole list's answer" {
   with_server(() => {
-    send_p_and_q()
+    send_overloaded_flights()
     send_all(["DATA s 0 0 1 100 200"])
     expect send("LOAD p,s 1000 900")
       == "OK LOAD p,s 1000 900 0 end exceeded min_spells=1 min_seconds=1"
@@ -479,13 +462,15 @@ test "one flight's gap, dispute or absence shows in the whole list's answer" {
   })
 }
 
-fn send_g_and_u() {
+// Both are complete. g is a quiet flight from time 0. u reaches 5000, on a clock that counts from
+// 1970.
+fn send_flights_on_different_clocks() {
   send_all(["DATA g 0 0 1 100 100", "END g 1", "DATA u 0 1799000000 1 100 5000", "END u 1"])
 }
 
 test "a list doesn't clear a flight whose clock has another origin" {
   with_server(() => {
-    send_g_and_u()
+    send_flights_on_different_clocks()
     for list in ["g,u", "u,g"] {
       expect send("LOAD {list} 1000 900 0 60") == "OK LOAD {list} 1000 900 0 60 no_readings"
     }
@@ -498,7 +483,7 @@ test "a list doesn't clear a flight whose clock has another origin" {
 
 test "a flight that measured nothing isn't cleared by a list, and hides no spell or gap" {
   with_server(() => {
-    send_g_and_u()
+    send_flights_on_different_clocks()
     send_all(["END z 0", "DATA o 0 0 1 100"])
     for list in ["g,z", "z,g"] {
       expect send("LOAD {list} 1000 900") == "OK LOAD {list} 1000 900 0 end no_readings"
@@ -538,7 +523,7 @@ test "while packets arrive, a list's verdict is that of one moment" {
 
 test "a list is refused for an empty or repeated name, or in any request but LOAD" {
   with_server(() => {
-    send_p_and_q()
+    send_overloaded_flights()
     for list in ["p,,q", "p,", ",p", ",", "p,p", "p,q,p", "zz,zz", "p,a/b", "p,{"k".repeat(65)}"] {
       expect send("LOAD {list} 1000 900") == "ERR LOAD invalid flight"
     }
@@ -553,9 +538,7 @@ test "a list is refused for an empty or repeated name, or in any request but LOA
 test "the total of the seconds is exact, even past the clock's range and 64 bits" {
   with_server(() => {
     for name in ["a", "b", "c", "d", "e"] {
-      _ = send("DATA {name} 0 0.000000001 1 5")
-      _ = send("DATA {name} 1 4000000000 1 5")
-      _ = send("END {name} 2")
+      send_all(["DATA {name} 0 0.000000001 1 5", "DATA {name} 1 4000000000 1 5", "END {name} 2"])
     }
 
     expect send("LOAD a,b 4 4")
@@ -570,7 +553,7 @@ fn boots(count: Int) -> List<Text> { List.filled_by(count, i => "kite-7.boot-{i.
 
 test "a list of 1,200 bytes gets its verdict and a longer one is refused, good news or bad" {
   with_server(() => {
-    send_g_and_u()
+    send_flights_on_different_clocks()
     for name in boots(85) + ["kite-7.boot-1000"] {
       send_all(["DATA {name} 0 0 1 100 1200 1200 100", "END {name} 1"])
     }

@@ -1,32 +1,5 @@
 import sim
-import ./protocol
-
-// Returns a State that has received these datagrams.
-pub fn received(datagrams: [Str]) -> State {
-  var saved = State()
-  for datagram in datagrams {
-    :report(flight, message) = parsed(datagram) else panic("that's not from the sensor")
-    _ = saved.receive(flight, message)
-  }
-
-  saved
-}
-
-fn parsed(text: Str) -> protocol.Request {
-  protocol.parse(protocol.verb_of(text) else panic("no verb"), "{text}\n") catch _ {
-    panic("invalid")
-  }
-}
-
-pub fn ask(saved: State, text: Str) -> Text {
-  reply = match parsed(text) {
-    :ask(flight, query) => answer(saved, flight, query)
-    :load(flight, thresholds, window) => answer_load(saved, flight, thresholds, window)
-    :report(_, _) => panic("that's not a query")
-  }
-
-  reply else "no such flight"
-}
+import ./helpers/in_memory { all_lines, ask, before_last, deliver, parsed, received, seconds }
 
 test "a slow rate isn't a gap, and neither is a pause between packets" {
   saved = received(["DATA k 0 0 0.001 1 2", "DATA k 1 0.002 60 9 3", "DATA k 2 900 1 4", "END k 3"])
@@ -113,31 +86,12 @@ test "a listing begins with its flight's stage" {
   expect reply.lines()[0] == ["open", "incomplete", "complete", "disputed"][last]
 }
 
-// Follows a listing from page to page, and returns its lines.
-pub fn all_lines(
-  saved: State,
-  verb: Str,
-  start: Str = "0",
-  to: Str = "end",
-  thresholds: Str = "",
-) -> List<Text> {
-  var lines = List<Text>(), from: Text = start
-  loop {
-    page = ask(saved, "{verb} k {thresholds} {from} {to}")
-    page_lines = page.lines()
-    for line in page_lines[1..page_lines.size - 1] { lines.push(line) }
-    from = page_lines[page_lines.size - 1].strip_prefix("next ") else return lines
-  }
-}
-
 test "paging neither skips nor repeats a line, wherever the pages break" {
   samples = each(1, 2, 7, 400)
   var saved = received(["END k 200"]), record = List<Text>(), gaps = List<Text>()
   for pair in 0..100 {
     start = pair * 1000
-    :report(_, message) = parsed("DATA k {2 * pair} {start} 1{" 5".repeat(samples)}")
-      else panic("that's from the sensor")
-    _ = saved.receive("k", message)
+    deliver(edit saved, "DATA k {2 * pair} {start} 1{" 5".repeat(samples)}")
     for index in 0..samples { record.push("{start + index} 5") }
 
     missing = 2 * pair + 1
@@ -185,10 +139,8 @@ test "paging keeps to a window that begins and ends in the middle of the flight"
 }
 
 // Packet n has a reading at each of the ten seconds from 10n on.
-fn deliver(edit saved: State, number: Int) {
-  :report(_, message) = parsed("DATA k {number} {10 * number} 1{" 123456.789".repeat(10)}")
-    else panic("that's from the sensor")
-  _ = saved.receive("k", message)
+fn deliver_packet(edit saved: State, number: Int) {
+  deliver(edit saved, "DATA k {number} {10 * number} 1{" 123456.789".repeat(10)}")
 }
 
 // Returns the seconds that a line accounts for, in a flight of those packets.
@@ -202,13 +154,13 @@ fn whole_number(word: Str) -> Int { word.to_int() else panic("that's not a whole
 
 test "if packets arrive between pages, each reading is listed once, or else its gap is" {
   var saved = received(["END k 60"]), covered = List<Int>(), from: Text = "0"
-  for _ in 0..30 { deliver(edit saved, Sim.below(60)) }
+  for _ in 0..30 { deliver_packet(edit saved, Sim.below(60)) }
   loop {
     page = ask(saved, "RECORD k {from} end")
     lines = page.lines()
     for line in lines[1..lines.size - 1] { covered.append(seconds_covered(line)) }
     from = lines[lines.size - 1].strip_prefix("next ") else break
-    for _ in 0..20 { deliver(edit saved, Sim.below(60)) }
+    for _ in 0..20 { deliver_packet(edit saved, Sim.below(60)) }
   }
 
   expect covered == List.filled_by(600, second => second)
@@ -225,10 +177,6 @@ data Batch { pause: Small, slowness: Small, loads: [Small; 3], is_short: Bool }
 type Delivery = packet(Small) | end
 
 data Sent { datagram: Text, times: List<Int>, loads: List<Int> }
-
-fn seconds(nanoseconds: Int) -> Text {
-  if nanoseconds == 0 { "0" } else { "0.{nanoseconds.zero_pad(9)}".without_trailing_zeros() }
-}
 
 fn fly(batches: [Batch]) -> List<Sent> {
   var flight = List<Sent>(), free_from = 0
@@ -611,12 +559,6 @@ test "the longest list leaves room in its reply for any verdict" {
 
 // ## Flights that the first version saved
 // Its ends didn't have to leave time on the clock for the packets that were missing.
-
-// The time that's this many nanoseconds before the clock runs out.
-pub fn before_last(nanoseconds: Int) -> Text {
-  if nanoseconds == 0 { return "4000000000" }
-  "3999999999.{1_000_000_000 - nanoseconds}".without_trailing_zeros()
-}
 
 // Packet n has one reading, a nanosecond after packet n - 1's. Packet `last` is the highest to
 // arrive, with `time_left` on the clock, and the end counts `lost` more.

@@ -1,5 +1,5 @@
+import ./helpers/in_memory { all_lines, ask, before_last, received }
 import ./packets { Packet }
-import ./queries { all_lines, ask, before_last, received }
 import ./state { State }
 
 test "paging keeps each spell and each gap of a flight that lost every other packet" {
