@@ -22,12 +22,12 @@ fn sound_store() -> saved_state_disk.OpenStore<State> {
 // The same, but the packets of the flight "damaged" can no longer be read.
 fn damaged_store() -> saved_state_disk.OpenStore<State> {
   var opened = sound_store()
-  sim.allow_panics(1)  // Without this, a test fails whenever the store stops a task.
   opened.fail_reads("damaged")
   opened
 }
 
 test "a packet gets an error if the disk can't read its flight" {
+  sim.allow_panics(1)  // The store stops a change that can't read a row, which counts as a panic.
   with saved_state.Store = damaged_store() {
     expect send("DATA damaged 1 1 1 5") == "ERR DATA damaged 1 down"
   }
@@ -44,6 +44,7 @@ table sample_arguments(verb: protocol.Verb) -> Str {
 // There are more tries than permits for queries, in case a failure keeps one.
 test "whatever the request, a failed read is reported, and changes and blocks nothing" {
   verb = each(protocol.Verb.all)
+  if verb is :data | :end { sim.allow_panics(1) }  // Only these make a change.
   with saved_state.Store = damaged_store() {
     status = "OK STATUS damaged open packets=1/? readings=1"
     for _ in 0..=max_queries_at_once {
