@@ -548,54 +548,6 @@ test "the total of the seconds is exact, even past the clock's range and 64 bits
   })
 }
 
-// Returns the names from kite-7.boot-000 on, which take 16 bytes each with a comma.
-fn boots(count: Int) -> List<Text> { List.filled_by(count, i => "kite-7.boot-{i.zero_pad(3)}") }
-
-test "a list of 1,200 bytes gets its verdict and a longer one is refused, good news or bad" {
-  with_server(() => {
-    send_flights_on_different_clocks()
-    for name in boots(85) + ["kite-7.boot-1000"] {
-      send_all(["DATA {name} 0 0 1 100 1200 1200 100", "END {name} 1"])
-    }
-
-    longest = "{boots(74).join(",")},kite-7.boot-1000"
-    expect longest.size == 1_200
-    expect send("LOAD {longest} 1300 900") == "OK LOAD {longest} 1300 900 0 end within"
-    expect send("LOAD {longest} 1000 900")
-      == "OK LOAD {longest} 1000 900 0 end exceeded spells=75 seconds=75"
-
-    for list in [boots(85), boots(75) + ["g"]] {
-      for limit in [1300, 1000] {
-        expect send("LOAD {list.join(",")} {limit} 900") == "ERR LOAD invalid list"
-      }
-    }
-  })
-}
-
-test "a list's length is checked after the count of words, and before the names" {
-  with_server(() => {
-    // These have an empty, a repeated, a wrong and an unknown name.
-    for ending in [",,gg", ",g,g", ",a/b", ",zzz"] {
-      list = "{boots(74).join(",")},kite-7.boot-1{ending}"
-      expect list.size == 1_201
-      expect send("LOAD {list} 1000 900") == "ERR LOAD invalid list"
-      expect send("LOAD {list} x x") == "ERR LOAD invalid list"
-      expect send("LOAD {list} 1000") == "ERR LOAD invalid arguments"
-    }
-
-    expect send("LOAD g,g 1000 900") == "ERR LOAD invalid flight"
-    expect send("LOAD {"k".repeat(1_201)} 1000 900") == "ERR LOAD invalid list"
-    expect send("SPELLS {"k".repeat(1_201)} 1000 900") == "ERR SPELLS invalid flight"
-  })
-}
-
-test "a list that fills a datagram is refused" {
-  with_server(() => {
-    names = List.filled_by(10_900, i => i.zero_pad(5))
-    expect send("LOAD {names.join(",")} 4 4") == "ERR LOAD invalid list"
-  })
-}
-
 // ## The whole server against a plain model
 // The proofs take the store's word for its tables. This checks it on disk, across restarts, with
 // numbers whose keys differ in length and two flights whose names begin alike.

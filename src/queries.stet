@@ -208,7 +208,7 @@ fn find_peak(state: State, name: FlightName, flight: Flight, window: Window) -> 
   search.finish(flight.total, flight.is_disputed)
 }
 
-fn verdict_text(verdict: Verdict) -> Text {
+pub fn verdict_text(verdict: Verdict) -> Text {
   match verdict {
     :unknown(reason) => "unknown reason={reason.name}"
     :exceeded_at_least(figures) =>

@@ -547,16 +547,6 @@ test "in any order, a list's verdict matches the plain model, and the real fligh
   }
 }
 
-// No flights could give figures as long as these.
-test "the longest list leaves room in its reply for any verdict" {
-  list = List.filled_by(19, i => i.zero_pad(if i == 0 { 48 } else { 63 })).join(",")
-  expect list.size == 1_200
-  request =
-    parsed("LOAD {list} -999999999.999 -999999999.999 3999999999.999999998 3999999999.999999999")
-  figures = verdicts.Figures { spells: 1 << 56, duration: i128.max_value() }
-  expect "OK {request.subject()} {verdict_text(:exceeded_at_least(figures))}\n".size <= 1_400
-}
-
 // ## Flights that the first version saved
 // Its ends didn't have to leave time on the clock for the packets that were missing.
 

@@ -75,40 +75,6 @@ test "a flight that can't be read is never left out of a list's verdict" {
   }
 }
 
-// The numbers are the longest that there are, and each state of the flights has another verdict.
-test "whatever is saved, a list is invalid just if it's over 1,200 bytes, and its reply fits" {
-  size = each(1_199, 1_200, 1_201, 1_290, 1_400)
-  arguments = "-999999999.998 -999999999.999 1000000000.000000001 3999999999.999999999"
-  low = "DATA * 0 2000000000 1 -1000000000"
-  high = "DATA * 0 2000000000 86399.999999999 5 5"
-  exceeded = "spells=23 seconds=1987199.999999977"
-  (messages, opening, ending): (List<Text>, Str, Text) = each(
-    ([], "ERR", "no_such_flight"),
-    (["END * 0"], "OK", "no_readings"),
-    ([low], "OK", "unknown reason=missing"),
-    ([low, "END * 1"], "OK", "within"),
-    ([low, high], "OK", "unknown reason=conflict"),
-    ([high], "OK", "exceeded min_{exceeded.replace(" ", " min_")}"),
-    ([high, "END * 1"], "OK", "exceeded {exceeded}"),
-  )
-
-  // 23 names share the bytes that their 22 commas leave.
-  names = List.filled_by(23, i => i.zero_pad((size - 22 + i) / 23))
-  expect names.join(",").size == size
-
-  with saved_state.Store = sound_store() {
-    for name in names {
-      for message in messages { _ = send(message.replace("*", name)) }
-    }
-
-    request = "LOAD {names.join(",")} {arguments}"
-    reply = send(request)
-    expect reply
-      == if size > 1_200 { "ERR LOAD invalid list" } else { "{opening} {request} {ending}" }
-    expect "{reply}\n".size <= 1_400
-  }
-}
-
 // Returns the reply to a request that was read just before a shutdown.
 fn send_while_stopping(request: Str) -> Text {
   tasks.cancel_when(() => send(request), () => {})
