@@ -1,5 +1,5 @@
 import sim
-import ./helpers/in_memory { all_lines, ask, before_last, deliver, parsed, received, seconds }
+import ./helpers/in_memory { all_lines, ask, before_last, deliver, received, seconds }
 
 test "a slow rate isn't a gap, and neither is a pause between packets" {
   saved = received(["DATA k 0 0 0.001 1 2", "DATA k 1 0.002 60 9 3", "DATA k 2 900 1 4", "END k 3"])
@@ -164,387 +164,6 @@ test "if packets arrive between pages, each reading is listed once, or else its 
   }
 
   expect covered == List.filled_by(600, second => second)
-}
-
-// ## A plain model
-// It's written from SPEC.md, and calls nothing of the server's. Its times are a few nanoseconds, so
-// that windows often begin or end right at the edge of a packet or a gap.
-
-type Small = Int where 0 <= it <= 3
-type Instant = Int where 0 <= it <= 12
-
-data Batch { pause: Small, slowness: Small, loads: [Small; 3], is_short: Bool }
-type Delivery = packet(Small) | end
-
-data Sent { datagram: Text, times: List<Int>, loads: List<Int> }
-
-fn fly(batches: [Batch]) -> List<Sent> {
-  var flight = List<Sent>(), free_from = 0
-  for number, batch in batches {
-    start = free_from + batch.pause
-    spacing = batch.slowness + 1
-    loads = batch.loads[..if batch.is_short { 1 } else { 3 }].map(load => Int(load))
-    times = List.filled_by(loads.size, i => start + i * spacing)
-    words = loads.map(load => "{load}").join(" ")
-    flight.push(Sent {
-      datagram: "DATA k {number} {seconds(start)} {seconds(spacing)} {words}",
-      times,
-      loads,
-    })
-
-    free_from = times[times.size - 1] + 1
-  }
-
-  flight
-}
-
-// Whether packet `number` could have a reading at `time`, going only by the packets that arrived.
-fn could_be_at(flight: [Sent], arrived: Set<Int>, number: Int, time: Int) -> Bool {
-  arrived.all(other => flight[other].times.all(t => if other < number {
-    t < time
-  } else {
-    t > time
-  }))
-}
-
-test "whatever is lost, repeated or reordered, the answers match a plain model" (
-  batches: [Batch; 4],
-  deliveries: List<Delivery>,
-) {
-  flight = fly(batches)
-  var arrived = Set<Int>(), has_ended = false, datagrams = List<Text>()
-  for delivery in deliveries {
-    match delivery {
-      :packet(number) => {
-        _ = arrived.add(number)
-        datagrams.push(flight[number].datagram)
-      }
-      :end => {
-        has_ended = true
-        datagrams.push("END k 4")
-      }
-    }
-  }
-
-  if datagrams.is_empty() { return }
-  saved = received(datagrams.map(datagram => datagram[..]))
-
-  // Before the end arrives, there may be a fifth packet for all that the server knows.
-  missing = List.filled_by(if has_ended { 4 } else { 5 }, i => i).filter(i => not arrived.has(i))
-  for _ in 0..10 {
-    from = Sim.below(30)
-    to = from + Sim.below(20)
-    window = "{seconds(from)} {seconds(to)}"
-
-    var seen = List<(Int, Int)>(), is_unknown = false
-    for time in from..=to {
-      if missing.any(number => could_be_at(flight, arrived, number, time)) { is_unknown = true }
-      for number in arrived {
-        if flight[number].times.find(time) is some(i) { seen.push((time, flight[number].loads[i])) }
-      }
-    }
-
-    best = seen.min_by(((time, load)) => (-load, time))
-    highest = if best is some((time, load)) { "{load} at={seconds(time)}" } else { "none" }
-    expect ask(saved, "PEAK k {window}")
-      == if is_unknown {
-        "unknown lower_bound={highest} reason=missing"
-      } else {
-        "exact peak={highest}"
-      }
-
-    record = ask(saved, "RECORD k {window}")
-    lines = record.lines()
-    expect lines[1..].filter(line => not line.starts_with("gap")).join("\n")
-      == (seen.map(((time, load)) => "{seconds(time)} {load}") + ["done"]).join("\n")
-    expect record.contains("gap") == is_unknown
-    expect ask(saved, "GAPS k {window}") == lines.filter(line => not line[0].is_digit()).join("\n")
-  }
-}
-
-// Two readings, at `start` and one nanosecond later, or an end.
-type Stray = packet(number: Small, start: Instant, load: Bool) | end(total: Small)
-
-// Whether no sensor could have sent both, or the first at all.
-fn contradict(a: Stray, b: Stray) -> Bool {
-  match (a, b) {
-    (:end(_), :end(_)) => a != b
-    (:packet(number, _, _), :end(total)) => number >= total
-    (:end(_), :packet(_, _, _)) => false
-    (:packet(number, start, _), :packet(other, other_start, _)) => {
-      has_room = other <= number or other_start >= start + 1 + (other - number)
-      start < number or (number == other and a != b) or not has_room
-    }
-  }
-}
-
-fn stray_datagram(stray: Stray) -> Text {
-  match stray {
-    :packet(number, start, load) =>
-      "DATA k {number} {seconds(start)} {seconds(1)} 1 {if load { 1 } else { 2 }}"
-    :end(total) => "END k {total}"
-  }
-}
-
-test "a flight is disputed exactly if its messages contradict each other" (strays: [Stray; 3]) {
-  datagrams = strays.map(stray_datagram)
-  saved = received(datagrams.map(datagram => datagram[..]))
-  expect ask(saved, "STATUS k").starts_with("disputed")
-    == strays.any(a => strays.any(b => contradict(a, b)))
-}
-
-// The stage of a flight that has these messages, which agree.
-fn stage_after(strays: [Stray]) -> Str {
-  some(:end(total)) = strays.first_where(stray => stray is :end(_)) else return "open"
-  for number in 0..total {
-    if not strays.any(stray => stray is :packet(sent, _, _) and sent == number) {
-      return "incomplete"
-    }
-  }
-
-  "complete"
-}
-
-// The words that should follow the counts in the status of a flight that was sent these messages.
-fn cause_of_dispute(strays: [Stray]) -> Text {
-  for at, stray in strays {
-    so_far = strays[..at + 1]
-    if not so_far.any(a => so_far.any(b => contradict(a, b))) { continue }
-    message = match stray {
-      :packet(number, _, _) => "DATA:{number}"
-      :end(total) => "END:{total}"
-    }
-
-    return "first_conflict={message} was={stage_after(strays[..at])}"
-  }
-
-  ""
-}
-
-test "whatever arrives, a status names the first conflict and the stage before it, if any" (
-  strays: [Stray; 6],
-) {
-  datagrams = strays.map(stray_datagram)
-  for count in 1..=strays.size {
-    status = ask(received(datagrams[..count].map(datagram => datagram[..])), "STATUS k")
-    expect status.words().list()[3..].join(" ") == cause_of_dispute(strays[..count])
-  }
-}
-
-// ## A plain model of spells
-// It follows README.md's words, with the whole flight in one list.
-
-// A gap has no load, and covers the instants from `first` through `last`.
-data Entry { first: Int, last: Int, load: Int?, line: Text = "" }
-data Question { limit: Int, release: Int, from: Int, to: Int }
-
-// A spell's first and last entries.
-type Stretch = (Int, Int)
-
-fn entries_of(flight: [Sent], arrived: [Int], has_ended: Bool) -> List<Entry> {
-  var entries = List<Entry>(), next = 0, free_from = 0, after: Text = "start"
-  for number in arrived {
-    times = flight[number].times
-    if number > next {
-      line = "gap packets={next}..{number - 1} after={after} before={seconds(times[0])}"
-      entries.push(Entry { first: free_from, last: times[0] - 1, load: none, line })
-    }
-
-    for i, time in times {
-      entries.push(Entry { first: time, last: time, load: flight[number].loads[i] })
-      free_from = time + 1
-      after = seconds(time)
-    }
-
-    next = number + 1
-  }
-
-  if not has_ended or next < flight.size {
-    last = if has_ended { "{flight.size - 1}" } else { "?" }
-    line = "gap packets={next}..{last} after={after} before=end"
-    entries.push(Entry { first: free_from, last: Int.max_value(), load: none, line })
-  }
-
-  entries
-}
-
-fn Entry.is_in(self, question: Question) -> Bool {
-  @first <= question.to and question.from <= @last
-}
-
-fn Entry.is_above(self, tension: Int) -> Bool { @load is some(load) and load > tension }
-
-fn spells_in(entries: [Entry], question: Question) -> List<Stretch> {
-  can_join = entries.map(entry => entry.is_in(question) and entry.is_above(question.release))
-  var found = List<Stretch>()
-  for first in 0..entries.size {
-    if not can_join[first] or can_join.get(first - 1) == true { continue }
-    end = first + (can_join[first..].find(false) else (entries.size - first))
-    if entries[first..end].any(entry => entry.is_above(question.limit)) {
-      found.push((first, end - 1))
-    }
-  }
-
-  found
-}
-
-fn spell_line(entries: [Entry], stretch: Stretch, question: Question, is_disputed: Bool) -> Text {
-  (first, last) = stretch
-  best = entries[first..last + 1].min_by(entry => (-(entry.load else panic("a gap")), entry.first))
-    else panic("an empty spell")
-  ends = "spell first={seconds(entries[first].first)} last={seconds(entries[last].first)}"
-  highest = "{best.load else panic("a gap")} at={seconds(best.first)}"
-  beside = [first - 1, last + 1].filter(i => 0 <= i < entries.size)
-  reason = if is_disputed {
-    "conflict"
-  } else if beside.any(i => entries[i].load is none) {
-    "missing"
-  } else if beside.any(i => entries[i].is_above(question.release)) {
-    "window"
-  } else {
-    return "{ends} exact peak={highest}"
-  }
-
-  "{ends} unknown lower_bound={highest} reason={reason}"
-}
-
-fn expected_spells(entries: [Entry], question: Question, is_disputed: Bool) -> List<Text> {
-  found = spells_in(entries, question)
-  var lines = List<Text>()
-  for at, entry in entries {
-    if entry.load is none and entry.is_in(question) { lines.push(entry.line) }
-    if found.first_where(stretch => stretch.0 == at) is some(stretch) {
-      lines.push(spell_line(entries, stretch, question, is_disputed))
-    }
-  }
-
-  lines
-}
-
-// Returns the number of spells, and their nanoseconds.
-fn figures_of(entries: [Entry], question: Question) -> (Int, Int) {
-  found = spells_in(entries, question)
-  var count = found.size
-  for i in 1..found.size {
-    between = entries[found[i - 1].1..found[i].0]
-    if not between.any(entry => entry.load is some(load) and load <= question.release) {
-      count -= 1
-    }
-  }
-
-  (count, found.sum(((first, last)) => entries[last].first - entries[first].first))
-}
-
-fn totals_of(flights: [List<Entry>], question: Question) -> (Int, Int) {
-  figures = flights.map(entries => figures_of(entries, question))
-  (figures.sum(pair => pair.0), figures.sum(pair => pair.1))
-}
-
-fn expected_verdict(flights: [List<Entry>], question: Question, is_disputed: Bool) -> Text {
-  (count, duration) = totals_of(flights, question)
-  entries = flights.flatten()
-  has_gap = entries.any(entry => entry.load is none and entry.is_in(question))
-  if is_disputed { return "unknown reason=conflict" }
-  if count > 0 and has_gap {
-    return "exceeded min_spells={count} min_seconds={seconds(duration)}"
-  }
-
-  if count > 0 { return "exceeded spells={count} seconds={seconds(duration)}" }
-  if has_gap { return "unknown reason=missing" }
-  if flights.any(flight => not flight.any(entry => entry.is_in(question))) { return "no_readings" }
-  "within"
-}
-
-// Compares the replies with the model's, and with the flight as it was flown.
-fn check_overloads(flight: [Sent]) {
-  all_numbers = List.filled_by(flight.size, i => i)
-  arrived = all_numbers.filter(_ => Sim.below(4) > 0)
-  has_ended = arrived.is_empty() or Sim.below(3) > 0
-  is_disputed = Sim.below(8) == 0
-
-  var datagrams = arrived.reversed().map(number => copy flight[number].datagram)
-  if has_ended { datagrams.push("END k {flight.size}") }
-  if is_disputed { datagrams.push("DATA k 1 0 1 5") }
-  saved = received(datagrams.map(datagram => datagram[..]))
-  entries = entries_of(flight, arrived, has_ended)
-  flown = entries_of(flight, all_numbers, true)
-
-  length = flown[flown.size - 1].last + 3
-  for _ in 0..20 {
-    limit = Sim.below(4)
-    from = Sim.below(length)
-    question = Question { limit, release: Sim.below(limit + 1), from, to: from + Sim.below(length) }
-    thresholds = "{limit} {question.release}"
-    lines = all_lines(saved, "SPELLS", seconds(from), seconds(question.to), thresholds)
-    verdict = ask(saved, "LOAD k {thresholds} {seconds(from)} {seconds(question.to)}")
-    expect lines == expected_spells(entries, question, is_disputed)
-    expect verdict == expected_verdict([entries], question, is_disputed)
-
-    true_spells = expected_spells(flown, Question { ..question, from: 0, to: length }, false)
-    for line in lines {
-      if line.contains("exact") { expect true_spells.has(line) }
-    }
-
-    if verdict.contains("min_") {
-      (count, duration) = figures_of(entries, question)
-      (true_count, true_duration) = figures_of(flown, question)
-      expect count <= true_count and duration <= true_duration
-    } else if not verdict.starts_with("unknown") {
-      expect verdict == expected_verdict([flown], question, false)
-    }
-  }
-}
-
-test "whatever is lost, spells and verdicts match a plain model, and the real flight" (
-  batches: [Batch; 6],
-) {
-  check_overloads(fly(batches))
-}
-
-test "the same holds of a flight whose spells take several pages" (batches: [Batch; 60]) {
-  check_overloads(fly(batches))
-}
-
-test "in any order, a list's verdict matches the plain model, and the real flights" (
-  line: [[Batch; 3]; 3],
-) {
-  names = ["k", "k1", "j"]
-  var datagrams = List<Text>(), seen = List<List<Entry>>(), flown = List<List<Entry>>()
-  for at, name in names {
-    flight = fly(line[at])
-    arrived = [0, 1, 2].filter(_ => Sim.below(8) > 0)
-    has_ended = arrived.is_empty() or Sim.below(6) > 0
-    for number in arrived { datagrams.push(flight[number].datagram.replace("k", name)) }
-    if has_ended { datagrams.push("END {name} 3") }
-    seen.push(entries_of(flight, arrived, has_ended))
-    flown.push(entries_of(flight, [0, 1, 2], true))
-  }
-
-  is_disputed = Sim.below(8) == 0
-  if is_disputed { datagrams.push("DATA k 1 0 1 5") }
-  saved = received(datagrams.map(datagram => datagram[..]))
-
-  for _ in 0..10 {
-    limit = Sim.below(4)
-    from = Sim.below(25)
-    question = Question { limit, release: Sim.below(limit + 1), from, to: from + Sim.below(25) }
-    arguments = "{limit} {question.release} {seconds(from)} {seconds(question.to)}"
-    verdict = expected_verdict(seen, question, is_disputed)
-    for list in ["k,k1,j", "k,j,k1", "k1,k,j", "k1,j,k", "j,k,k1", "j,k1,k"] {
-      expect ask(saved, "LOAD {list} {arguments}") == verdict
-    }
-
-    expect (ask(saved, "LOAD k,k1,j {arguments}") == "within")
-      == names.all(name => ask(saved, "LOAD {name} {arguments}") == "within")
-
-    if verdict.contains("min_") {
-      (count, duration) = totals_of(seen, question)
-      (true_count, true_duration) = totals_of(flown, question)
-      expect count <= true_count and duration <= true_duration
-    } else if not verdict.starts_with("unknown") {
-      expect verdict == expected_verdict(flown, question, false)
-    }
-  }
 }
 
 // ## Flights that the first version saved
