@@ -125,6 +125,22 @@ fn expected_verdict(flights: [List<Entry>], question: Question, is_disputed: Boo
   "within"
 }
 
+// A verdict on what was seen has to be true of the flights as they were flown, with nothing lost.
+fn check_against_flown(
+  verdict: Str,
+  seen: [List<Entry>],
+  flown: [List<Entry>],
+  question: Question,
+) {
+  if verdict.contains("min_") {
+    (count, duration) = totals_of(seen, question)
+    (true_count, true_duration) = totals_of(flown, question)
+    expect count <= true_count and duration <= true_duration
+  } else if not verdict.starts_with("unknown") {
+    expect verdict == expected_verdict(flown, question, false)
+  }
+}
+
 // Compares the replies with the model's, and with the flight as it was flown.
 fn check_overloads(flight: [Sent]) {
   all_numbers = List.filled_by(flight.size, i => i)
@@ -155,13 +171,7 @@ fn check_overloads(flight: [Sent]) {
       if line.contains("exact") { expect true_spells.has(line) }
     }
 
-    if verdict.contains("min_") {
-      (count, duration) = figures_of(entries, question)
-      (true_count, true_duration) = figures_of(flown, question)
-      expect count <= true_count and duration <= true_duration
-    } else if not verdict.starts_with("unknown") {
-      expect verdict == expected_verdict([flown], question, false)
-    }
+    check_against_flown(verdict, [entries], [flown], question)
   }
 }
 
@@ -207,12 +217,6 @@ test "in any order, a list's verdict matches the plain model, and the real fligh
     expect (ask(saved, "LOAD k,k1,j {arguments}") == "within")
       == names.all(name => ask(saved, "LOAD {name} {arguments}") == "within")
 
-    if verdict.contains("min_") {
-      (count, duration) = totals_of(seen, question)
-      (true_count, true_duration) = totals_of(flown, question)
-      expect count <= true_count and duration <= true_duration
-    } else if not verdict.starts_with("unknown") {
-      expect verdict == expected_verdict(flown, question, false)
-    }
+    check_against_flown(verdict, seen, flown, question)
   }
 }
