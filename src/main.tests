@@ -26,6 +26,30 @@ test "nothing is saved from a datagram with two lines" {
   })
 }
 
+test "a request's case and its bytes matter, but its spacing doesn't" {
+  with_server(() => {
+    send_all(["DATA slack 0 0 1 -3 -0.5 -1.5 -2 0", "END slack 1"])
+    expect send("STATUS Slack") == "ERR STATUS Slack no_such_flight"
+    expect send("status slack") == ""
+    expect send(concat(["STATUS sl", [0xFF], "ck"])) == "ERR STATUS invalid arguments"
+    for request in ["STATUS slack", "STATUS\tslack", "  STATUS   slack  "] {
+      expect send(request) == "OK STATUS slack complete packets=1/1 readings=5"
+    }
+  })
+}
+
+test "a wrong name comes before a wrong count of words, except in SPELLS and LOAD" {
+  with_server(() => {
+    for request in ["PEAK a/b 1", "STATUS a/b 1", "END a/b", "DATA a/b 0"] {
+      expect send(request) == "ERR {request.cut(' ').0} invalid flight"
+    }
+
+    for verb in ["SPELLS", "LOAD"] {
+      expect send("{verb} a/b 1") == "ERR {verb} invalid arguments"
+    }
+  })
+}
+
 // ## Failures and shutdowns
 
 test "a confirmed packet survives a power failure" {

@@ -8,9 +8,9 @@ pub fn with_server(scenario: fn()) {
 }
 
 // Sends one datagram, and returns the reply, which is empty if there wasn't one.
-pub fn send(request: Str, client: Str = "client") -> Text {
+pub fn send(request: [u8], client: Str = "client") -> Text {
   udp_connect_to(client, 8090)
-  write_bytes(client, "{request}\n", 15s).bytes().utf8_lossy().trim_end()
+  write_bytes(client, concat([request, "\n"]), 15s).bytes().utf8_lossy().trim_end()
 }
 
 // Sends the sensor's messages in turn, and expects each to be stored.

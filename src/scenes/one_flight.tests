@@ -135,6 +135,21 @@ test "a flight's last spell is exact once it has ended, and none is once it's di
   })
 }
 
+test "a slack line has spells too, if the thresholds are below zero" {
+  with_server(() => {
+    send_all(["DATA slack 0 0 1 -3 -0.5 -1.5 -2 0", "END slack 1"])
+    expect send("SPELLS slack -1 -2") == """
+      OK SPELLS slack -1 -2 0 end complete
+      spell first=1 last=2 exact peak=-0.5 at=1
+      spell first=4 last=4 exact peak=0 at=4
+      done
+      """
+    expect send("LOAD slack -1 -2 0 4000000000")
+      == "OK LOAD slack -1 -2 0 end exceeded spells=2 seconds=1"
+    expect send("LOAD slack 0 0") == "OK LOAD slack 0 0 0 end within"
+  })
+}
+
 test "a query about overloads fails as any other does" {
   with_server(() => {
     expect send("LOAD a 1000") == "ERR LOAD invalid arguments"

@@ -98,3 +98,49 @@ test "a flight whose very first message is a conflict was open" {
       == "OK STATUS d disputed packets=0/? readings=0 first_conflict=DATA:1 was=open"
   })
 }
+
+test "a start time that jumps forward is stored, and the next good packet is then a conflict" {
+  with_server(() => {
+    send_all(["DATA jump 0 0 1 100", "DATA jump 1 9000 1 100"])
+    expect send("DATA jump 2 2 1 5000") == "ERR DATA jump 2 conflict"
+    send_all(["END jump 3"])
+    expect send("GAPS jump") == """
+      OK GAPS jump 0 end disputed
+      gap packets=2..2 after=9000 before=end
+      done
+      """
+    expect send("PEAK jump") == "OK PEAK jump 0 end unknown lower_bound=100 at=0 reason=conflict"
+  })
+}
+
+test "a packet with too many decimal places isn't rounded, and stays missing" {
+  with_server(() => {
+    expect send("DATA fast 0 0 0.0009765625 1 2 3") == "ERR DATA invalid spacing"
+    expect send("STATUS fast") == "ERR STATUS fast no_such_flight"
+
+    send_all(["DATA fast 0 0 0.000976563 1 2 3"])
+    expect send("DATA fast 1 1 1 5000.0625") == "ERR DATA invalid samples"
+    send_all(["END fast 2"])
+    expect send("RECORD fast") == """
+      OK RECORD fast 0 end incomplete
+      0 1
+      0.000976563 2
+      0.001953126 3
+      gap packets=1..1 after=0.001953126 before=end
+      done
+      """
+    expect send("LOAD fast 800 650") == "OK LOAD fast 800 650 0 end unknown reason=missing"
+  })
+}
+
+test "a flight that ended with no packets is complete, until a packet disputes it" {
+  with_server(() => {
+    send_all(["END void 0"])
+    expect send("SPELLS void 5 5") == "OK SPELLS void 5 5 0 end complete\ndone"
+
+    expect send("DATA void 0 0 1 5") == "ERR DATA void 0 conflict"
+    expect send("STATUS void")
+      == "OK STATUS void disputed packets=0/0 readings=0 first_conflict=DATA:0 was=complete"
+    expect send("PEAK void") == "OK PEAK void 0 end unknown lower_bound=none reason=conflict"
+  })
+}
