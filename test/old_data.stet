@@ -1,11 +1,9 @@
 // Runs the built server on data that earlier versions saved. Each folder in old_data/ is named for
 // the commit whose build wrote it. Its files called `room` only reserved space, and are left out.
-import exec
 import io
 import net
-import settings
 import system
-import ./client { connect, expect_reply, start_server }
+import ./client { expect_reply, with_server }
 
 const old_files = embed "old_data/"
 
@@ -15,10 +13,7 @@ fn with_data_from(commit: Str, check: fn(net.Socket)) {
     if name.starts_with(commit) { io.save(system.any_path(name), bytes) }
   }
 
-  port = settings.port("PORT") else panic("PORT isn't set")
-  server = start_server(port, commit)
-  check(connect(port))
-  if exec.stop(server, :term, 10s) is not :exited(0) { panic("the server didn't stop cleanly") }
+  with_server(commit, check)
 }
 
 // It was sent `DATA k 0 4000000000 1 5`, `END k 2`, `DATA whole 0 4000000000 1 7`, `END whole 1`.

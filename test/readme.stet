@@ -1,32 +1,23 @@
 // Runs README.md's helpers against the built server. Only their port is changed.
 import exec
 import net
-import settings
 import tasks
-import ./client { connect, expect_reply, receive, send, start_server }
+import ./client { expect_reply, receive, send, server_port, with_server }
 import ./link { Exchange, Fate, with_link }
+import ./shell { readme_block, run_bash }
 
-const readme: [u8] = embed "../README.md"
-
-// Returns a bash function as README.md shows it, on one line or several.
+// Returns a bash function as README.md shows it, without the examples that follow it.
 fn helper(name: Str) -> Text {
-  text = readme.utf8_lossy()
-  opening = "\n{name}() \{"
-  rest = text.cut_text(opening).1 else panic("README.md doesn't define {name}")
-  closing = if rest.starts_with("\n") { "\n}\n" } else { "}\n" }
-  "{opening}{rest.cut_text(closing).0}{closing}"
+  block = readme_block("{name}() \{")
+  "{block.cut_text("\n}\n").0}\n}\n"
 }
 
-// Runs commands that may use the helpers.
-fn run_bash(port: net.Port, commands: Str) -> exec.RunResult {
-  script = "{helper("ask").replace("/9000", "/{port}")}{helper("record")}{commands}"
-  exec.run(exec.any_program("bash", ["-c", script]), timeout: 120s) catch e {
-    panic("bash didn't finish: {e}")
-  }
+fn run_with_helpers(port: net.Port, commands: Str) -> exec.RunResult {
+  run_bash("{helper("ask").replace("/9000", "/{port}")}{helper("record")}{commands}")
 }
 
 fn expect_record(port: net.Port, flight: Str, lines: Str, warning: Str, code: Int) {
-  ran = run_bash(port, "record {flight}")
+  ran = run_with_helpers(port, "record {flight}")
   output = ran.unchecked_output.utf8_lossy()
   errors = ran.error.utf8_lossy()
   if output != lines {
@@ -118,14 +109,15 @@ fn check_bad_links(pages: [Exchange]) {
 }
 
 fn expect_output(port: net.Port, commands: Str, expected: Str) {
-  ran = run_bash(port, commands)
+  ran = run_with_helpers(port, commands)
   output = ran.unchecked_output.utf8_lossy()
   if output != expected or ran.code() != 0 {
     panic("expected {expected}, but got {output}{ran.error.utf8_lossy()} and code {ran.code()}")
   }
 }
 
-fn check_largest_packet(port: net.Port) {
+fn check_largest_packet() {
+  port = server_port()
   samples = " -999999999.999".repeat(1_000)
   expect_output(port, "ask DATA big 0 0 0.001{samples}", "OK DATA big 0 stored\n")
   expect_output(port, "ask STATUS big", "OK STATUS big open packets=1/? readings=1000\n")
@@ -152,14 +144,8 @@ fn check_request_sizes() {
   }
 }
 
-fn main() {
-  port = settings.port("PORT") else panic("PORT isn't set")
-  server = start_server(port)
-  socket = connect(port)
-  check_request_sizes()
-  check_largest_packet(port)
-
-  // These take several pages.
+// Sends the flight e, whose record takes several pages, and returns that record.
+fn send_long_flight(socket: net.Socket) -> Text {
   var samples = "", lines = ""
   for time in 0..1_000 {
     samples.add(" {5_000 + time}")
@@ -168,17 +154,45 @@ fn main() {
 
   expect_reply(socket, "DATA e 0 0 1{samples}", "OK DATA e 0 stored")
   expect_reply(socket, "END e 1", "OK END e 1 stored")
-  expect_record(port, "e", lines, "", 0)
-  check_bad_links(fetch_pages(socket, "e"))
-  if run_bash(port, "record e > /dev/full").code() != 1 { panic("record hid a failure to print") }
+  lines
+}
 
+fn check_whole_record(lines: Str) { expect_record(server_port(), "e", lines, "", 0) }
+
+fn check_failure_to_print() {
+  if run_with_helpers(server_port(), "record e > /dev/full").code() != 1 {
+    panic("record hid a failure to print")
+  }
+}
+
+fn check_disputed_record(socket: net.Socket, lines: Str) {
   expect_reply(socket, "END e 0", "ERR END e 0 conflict")
-  expect_record(port, "e", lines, "the flight is disputed, so its record may be wrong\n", 1)
+  warning = "the flight is disputed, so its record may be wrong\n"
+  expect_record(server_port(), "e", lines, warning, 1)
+}
 
+fn check_empty_record(socket: net.Socket) {
   expect_reply(socket, "END z 0", "OK END z 0 stored")
-  expect_record(port, "z", "", "", 0)
+  expect_record(server_port(), "z", "", "", 0)
+}
 
-  expect_record(port, "f", "", "the record stops short: ERR RECORD f 0 end no_such_flight\n", 1)
-  expect_record(port, "a/b", "", "the record stops short: ERR RECORD invalid flight\n", 1)
-  if exec.stop(server, :term, 10s) is not :exited(0) { panic("the server didn't stop cleanly") }
+fn check_refused_records() {
+  stops = "the record stops short: ERR RECORD"
+  expect_record(server_port(), "f", "", "{stops} f 0 end no_such_flight\n", 1)
+  expect_record(server_port(), "a/b", "", "{stops} invalid flight\n", 1)
+}
+
+fn main() {
+  with_server(socket => {
+    check_request_sizes()
+    check_largest_packet()
+
+    lines = send_long_flight(socket)
+    check_whole_record(lines)
+    check_bad_links(fetch_pages(socket, "e"))
+    check_failure_to_print()
+    check_disputed_record(socket, lines)
+    check_empty_record(socket)
+    check_refused_records()
+  })
 }

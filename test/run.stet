@@ -1,11 +1,10 @@
 // Runs a long flight through the built server, for what a simulation can't show: real sockets, a
-// real kill, speed and overload. Tests of behavior, races and failures go in src/main.tests.
+// real kill, speed and overload. Tests of behavior, races and failures go in src/.
 //
 // It starts in an empty folder, with the program's path in PROGRAM and a free port in PORT.
 import exec
 import net
-import settings
-import ./client { connect, expect_reply, receive, send, start_server }
+import ./client { connect, expect_reply, receive, send, start_server, stop_server }
 
 // An hour at 1,000 readings a second, in packets of the largest size.
 const packet_count = 3_600
@@ -118,7 +117,7 @@ fn check_shutdown(server: exec.Child, sensor: net.Socket, engineer: net.Socket) 
 
   // The server reads datagrams in order, so by this reply it has read the queries too.
   expect_reply(sensor, "END next 1", "OK END next 1 stored")
-  if exec.stop(server, :term, 10s) is not :exited(0) { panic("the server didn't stop cleanly") }
+  stop_server(server)
 
   for _ in 0..30 {
     match receive(engineer) {
@@ -129,18 +128,17 @@ fn check_shutdown(server: exec.Child, sensor: net.Socket, engineer: net.Socket) 
 }
 
 fn main() {
-  port = settings.port("PORT") else panic("PORT isn't set")
-  socket = connect(port)
+  socket = connect()
 
-  killed = start_server(port)
+  killed = start_server()
   send_flight_with_gap(socket)
   _ = exec.stop(killed, :kill, 10s)
 
-  server = start_server(port)
+  server = start_server()
   check_late_packet(socket)
   check_overloads(socket)
   check_longest_list(socket)
   check_last_minute(socket)
-  check_flood_of_queries(socket, connect(port))
-  check_shutdown(server, socket, connect(port))
+  check_flood_of_queries(socket, connect())
+  check_shutdown(server, socket, connect())
 }
