@@ -9,7 +9,7 @@ A UDP server that logs a kite line's tension during test flights. It rebuilds ea
 
 Flights are saved in the `--data` folder, and SIGTERM stops the server once it has answered the requests that it has read. To hear a real sensor, listen on the test site's network. Keep it off the internet: there's no sign-in, and a forged sender address would aim its replies at someone else.
 
-Try it from bash. Here packet 1, which has the launch's peak, arrives late:
+In bash, this sends a request and prints its reply:
 
 ```bash
 ask() {
@@ -17,7 +17,11 @@ ask() {
   { dd obs=65536 status=none <<< "$*" >&3 && timeout 5 dd bs=1400 count=1 status=none <&3; } \
     3<>/dev/udp/127.0.0.1/9000
 }
+```
 
+Here packet 1, which has the launch's peak, arrives late:
+
+```bash
 ask DATA kite 0 0 1 100 120 110         # OK DATA kite 0 stored
 ask DATA kite 2 3 0.5 640 300           # OK DATA kite 2 stored
 ask END kite 3                          # OK END kite 3 stored
@@ -32,7 +36,7 @@ ask DATA kite 1 2.1 0.01 500 812.5 700  # OK DATA kite 1 stored
 ask PEAK kite 1 3                       # OK PEAK kite 1 3 exact peak=812.5 at=2.11
 ```
 
-This prints a whole flight's record, however many pages it has. It asks up to five times for a page that gets no reply:
+With this, `record kite` prints the whole flight's record, however many pages it has. It asks up to five times for a page that gets no reply:
 
 ```bash
 record() {
@@ -58,8 +62,6 @@ record() {
   echo "the record stops short: ${page:-no reply}" >&2
   return 1
 }
-
-record kite
 ```
 
 ### Checking a flight against a limit

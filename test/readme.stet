@@ -1,19 +1,15 @@
-// Runs README.md's helpers against the built server. Only their port is changed.
+// Runs README.md's examples and helpers against the built server. Only their port is changed.
 import exec
 import net
 import tasks
 import ./client { expect_reply, receive, send, server_port, with_server }
 import ./link { Exchange, Fate, with_link }
-import ./shell { readme_block, run_bash }
-
-// Returns a bash function as README.md shows it, without the examples that follow it.
-fn helper(name: Str) -> Text {
-  block = readme_block("{name}() \{")
-  "{block.cut_text("\n}\n").0}\n}\n"
-}
+import ./shell { readme_block, readme_blocks, run_bash }
 
 fn run_with_helpers(port: net.Port, commands: Str) -> exec.RunResult {
-  run_bash("{helper("ask").replace("/9000", "/{port}")}{helper("record")}{commands}")
+  ask = readme_block("ask() \{").replace("/9000", "/{port}")
+  record = readme_block("record() \{")
+  run_bash("{ask}{record}{commands}")
 }
 
 fn expect_record(port: net.Port, flight: Str, lines: Str, warning: Str, code: Int) {
@@ -116,6 +112,16 @@ fn expect_output(port: net.Port, commands: Str, expected: Str) {
   }
 }
 
+// An example's comments show what it prints.
+fn check_examples() {
+  examples = readme_blocks().filter(block => block.starts_with("ask "))
+  if examples.is_empty() { panic("README.md has no examples") }
+  for example in examples {
+    shown = example.lines().filter_map(line => line.cut_text("# ").1)
+    expect_output(server_port(), example, "{shown.join("\n")}\n")
+  }
+}
+
 fn check_largest_packet() {
   port = server_port()
   samples = " -999999999.999".repeat(1_000)
@@ -184,6 +190,7 @@ fn check_refused_records() {
 
 fn main() {
   with_server(socket => {
+    check_examples()
     check_request_sizes()
     check_largest_packet()
 
