@@ -110,13 +110,11 @@ pub fn parse(verb: Verb, datagram: [u8]) -> Request fails Invalid {
 
   words = (datagram.utf8() else fail :arguments).words().list()
   [_, name, ..] = words[..] else fail :arguments
-
-  // A query with thresholds has its words counted before its flight is checked.
-  if verb is :spells | :load and words.size is not 4 | 6 { fail :arguments }
   parse_request(verb, name, words[2..])
 }
 
-// `words` are those after the name.
+// `words` are those after the name. Each arm checks its parts in the order that they're written,
+// which decides the error for a request that has several faults.
 fn parse_request(verb: Verb, name: Str, words: [Str]) -> Request fails Invalid {
   claim never fails :newline
 
@@ -128,14 +126,12 @@ fn parse_request(verb: Verb, name: Str, words: [Str]) -> Request fails Invalid {
     :record => :ask(parse_flight(name), :record(parse_window(words)))
     :gaps => :ask(parse_flight(name), :gaps(parse_window(words)))
     :spells => {
-      flight = parse_flight(name)
-      (thresholds, window) = parse_thresholds_and_window(words)
-      :ask(flight, :spells(thresholds, window))
+      (limit, release, window) = split_overload_words(words)
+      :ask(parse_flight(name), :spells(parse_thresholds(limit, release), parse_window(window)))
     }
     :load => {
-      flights = parse_flights(name)
-      (thresholds, window) = parse_thresholds_and_window(words)
-      :load(flights, thresholds, window)
+      (limit, release, window) = split_overload_words(words)
+      :load(parse_flights(name), parse_thresholds(limit, release), parse_window(window))
     }
   }
 }
@@ -154,9 +150,10 @@ fn parse_end(words: [Str]) -> PacketCount fails Invalid {
   parse_count(count) else fail :count
 }
 
-fn parse_thresholds_and_window(words: [Str]) -> (Thresholds, Window) fails Invalid {
-  [limit, release, ..] = words else fail :arguments
-  (parse_thresholds(limit, release), parse_window(words[2..]))
+// Returns the words for the limit, the release and any window, without parsing them.
+fn split_overload_words(words: [Str]) -> (Str, Str, [Str]) fails Invalid {
+  [limit, release] | [limit, release, _, _] = words else fail :arguments
+  (limit, release, words[2..])
 }
 
 fn parse_thresholds(limit_word: Str, release_word: Str) -> Thresholds fails Invalid {
