@@ -1,6 +1,10 @@
 // Finds the peak load in a window, and decides whether it can be trusted.
-import ./packets { Packet, PacketCount, Reading }
-import ./timeline { Cursor, Window }
+part proofs/peaks
+
+import ./gaps
+import ./packets { Packet, PacketCount, Reading, Sequence }
+import ./state { Flight, FlightName, State }
+import ./timeline { Cursor, Gap, Window }
 
 // Only a spell can be cut short by its window.
 pub type Doubt = missing | conflict | window
@@ -9,22 +13,81 @@ pub type Doubt = missing | conflict | window
 // equal, it's the earliest.
 pub type Peak = exact(Reading?) | unknown(lower_bound: Reading?, reason: Doubt)
 
-// Takes a flight's packets one at a time and in order, so a long flight needn't fit in memory.
-pub type Search {
-  pub readonly window: Window,
-  pub readonly cursor: Cursor = Cursor {},
-  pub readonly highest: Reading? = none,
-  pub readonly has_gap: Bool = false,
+pub fn find_peak(saved: State, name: FlightName, flight: Flight, window: Window) -> Peak {
+  proved require flight == saved.summary(name)
+
+  // **Peaks.** Whichever packets were lost, and whatever they held, the answer is true of the
+  // flight.
+  claim every sent: List<Packet> {
+    if packets.is_flight(sent) and saved.holds_part_of(name, sent) {
+      result.is_true_of(sent, window)
+    }
+  }
+
+  claim if flight.is_disputed { result is :unknown(_, :conflict) }
+
+  claim if not flight.is_disputed { result is :exact(_) | :unknown(_, :missing) }
+
+  // It's exact whenever no missing packet could fall within the window, and only then.
+  claim if saved.is_in_order(name) and not flight.is_disputed {
+    (result is :exact(_)) == gaps.is_settled(saved, name, window)
+  }
+
+  // Exact or not, it's the highest reading that has arrived, and the earliest of any that tie.
+  claim if saved.is_in_order(name) {
+    is_highest(result.reading(), saved, name, window, packets.max_packets)
+  }
+
+  span = saved.span_around(name, window)
+  var search = Search(window)
+  for row in saved.packets_in(name, span) {
+    invariant search.window == window
+    invariant if saved.is_in_order(name) {
+      gaps.is_walking(saved, name, span, search.cursor, _rest.rows_left())
+    }
+
+    invariant if saved.is_in_order(name) { has_searched(search, saved, name) }
+    invariant every sent: List<Packet> {
+      if packets.is_flight(sent) and saved.holds_part_of(name, sent) { search.is_right_for(sent) }
+    }
+
+    key = row.key()
+    packet = row.value()
+    prove key.0 == name and saved.has_row(key, packet)
+
+    prove if saved.is_in_order(name) { gaps.is_next(saved, name, search.cursor, packet, window) }
+
+    spec before = search
+    search.add(packet)
+    proof {
+      if saved.is_in_order(name) { search_goes_on(before, search, packet, saved, name) }
+    }
+  }
+
+  prove if saved.is_in_order(name) { gaps.is_finished(saved, name, search.cursor, window) }
+  proof {
+    if saved.is_in_order(name) { search_ends(search, saved, name) }
+  }
+
+  search.finish(flight.total, flight.is_disputed)
 }
 
-pub fn Search.new(window: Window) -> Search {
+// Takes a flight's packets one at a time and in order, so a long flight needn't fit in memory.
+type Search {
+  window: Window,
+  cursor: Cursor = Cursor {},
+  highest: Reading? = none,
+  has_gap: Bool = false,
+}
+
+fn Search.new(window: Window) -> Search {
   claim result.window == window
   claim every sent: List<Packet> { result.is_right_for(sent) }
 
   Search { window }
 }
 
-pub fn Search.add(edit self, packet: Packet) {
+fn Search.add(edit self, packet: Packet) {
   claim @window == old @window
   claim @cursor == Cursor.past(packet)
   claim @has_gap == (old @has_gap or (old @cursor).gap_before(packet, @window) is not none)
@@ -42,7 +105,7 @@ pub fn Search.add(edit self, packet: Packet) {
   @highest = highest_of(@highest, packet, @window)
 }
 
-pub fn Search.finish(self, total: PacketCount?, is_disputed: Bool) -> Peak {
+fn Search.finish(self, total: PacketCount?, is_disputed: Bool) -> Peak {
   claim if is_disputed { result is :unknown(_, :conflict) }
   claim every sent: List<Packet> {
     if packets.is_flight(sent) and (total is none or total == sent.size) and @is_right_for(sent) {
@@ -87,7 +150,30 @@ pub spec fn Peak.is_true_of(self, sent: [Packet], window: Window) -> Bool {
   }
 }
 
-pub spec fn Search.is_right_for(self, sent: [Packet]) -> Bool {
+// Whether this is the highest reading in the window, of the saved packets below `limit`.
+pub spec fn is_highest(
+  highest: Reading?,
+  saved: State,
+  name: Text,
+  window: Window,
+  limit: Int,
+) -> Bool {
+  (if highest is some(best) {
+    any number: Sequence {
+      number < limit
+        and saved.packet(name, number) is some(packet)
+        and was_taken(best, packet, window)
+    }
+  })
+    and every number: Sequence {
+      if number < limit and saved.packet(name, number) is some(packet) {
+        tops(highest, packet, window)
+          and if highest is some(best) { is_first(best, packet, window) }
+      }
+    }
+}
+
+spec fn Search.is_right_for(self, sent: [Packet]) -> Bool {
   @cursor.is_in(sent)
     and is_real(@highest, sent, @window)
     and (@has_gap or every i in 0..@cursor.next { tops(@highest, sent[i], @window) })
@@ -100,12 +186,7 @@ spec fn is_real(highest: Reading?, sent: [Packet], window: Window) -> Bool {
 }
 
 // Whether `highest` is the higher of `so_far` and the packet's readings, and the first if they tie.
-pub spec fn is_higher_of(
-  highest: Reading?,
-  so_far: Reading?,
-  packet: Packet,
-  window: Window,
-) -> Bool {
+spec fn is_higher_of(highest: Reading?, so_far: Reading?, packet: Packet, window: Window) -> Bool {
   tops(highest, packet, window)
     and (highest == so_far
       or (highest is some(best)
@@ -115,7 +196,7 @@ pub spec fn is_higher_of(
 }
 
 // Whether all that the packet read in the window before `best` is lower.
-pub spec fn is_first(best: Reading, packet: Packet, window: Window) -> Bool {
+spec fn is_first(best: Reading, packet: Packet, window: Window) -> Bool {
   every i in 0..packet.samples.size {
     if window.from <= packet.true_time(i) < best.time { packet.samples[i] < best.tension }
   }
@@ -133,7 +214,7 @@ pub spec fn was_taken(reading: Reading, packet: Packet, window: Window) -> Bool 
   }
 }
 
-pub spec fn tops(highest: Reading?, packet: Packet, window: Window) -> Bool {
+spec fn tops(highest: Reading?, packet: Packet, window: Window) -> Bool {
   every i in 0..packet.samples.size {
     if window.from <= packet.true_time(i) <= window.to {
       highest is some(reading) and packet.samples[i] <= reading.tension

@@ -1,13 +1,13 @@
 // Answers the engineer's questions about a flight. Nothing here changes the state.
 import ./gaps
 import ./listings { Listing }
-import ./packets { Packet, Reading, Sequence }
+import ./packets { Packet }
 import ./pages { Page }
-import ./peaks { Peak, Search }
+import ./peaks { Peak }
 import ./protocol { peak_text, Query, total_time_text }
 import ./spells { Thresholds }
 import ./state { Conflict, Flight, FlightName, FlightNames, State }
-import ./timeline { Cursor, Gap, Window }
+import ./timeline { Window }
 import ./verdicts { Verdict }
 
 // Returns none if the server hasn't heard of the flight.
@@ -28,7 +28,7 @@ pub fn answer(state: State, name: FlightName, query: Query) -> Text? {
         == (gaps.is_settled(state, name, window) and not state.is_disputed(name))
       and any peak: Peak {
         text == peak_text(peak)
-          and is_highest(peak.reading(), state, name, window, packets.max_packets)
+          and peaks.is_highest(peak.reading(), state, name, window, packets.max_packets)
           and every sent: List<Packet> {
             if packets.is_flight(sent) and state.holds_part_of(name, sent) {
               peak.is_true_of(sent, window)
@@ -55,7 +55,7 @@ pub fn answer(state: State, name: FlightName, query: Query) -> Text? {
   flight = try state.flight(name)
   match query {
     :status => status(flight)
-    :peak(window) => peak_text(find_peak(state, name, flight, window))
+    :peak(window) => peak_text(peaks.find_peak(state, name, flight, window))
     :record(window) | :gaps(window) => {
       listing = Listing { window, content: if query is :record(_) { :readings } else { :nothing } }
       page_text(flight, listings.first_page(state, name, flight, listing))
@@ -149,65 +149,6 @@ fn cause_text(first_conflict: Conflict?) -> Text {
   "first_conflict={message} was={conflict.stage_before.name}"
 }
 
-fn find_peak(state: State, name: FlightName, flight: Flight, window: Window) -> Peak {
-  proved require flight == state.summary(name)
-
-  // **Peaks.** Whichever packets were lost, and whatever they held, the answer is true of the
-  // flight.
-  claim every sent: List<Packet> {
-    if packets.is_flight(sent) and state.holds_part_of(name, sent) {
-      result.is_true_of(sent, window)
-    }
-  }
-
-  claim if flight.is_disputed { result is :unknown(_, :conflict) }
-
-  claim if not flight.is_disputed { result is :exact(_) | :unknown(_, :missing) }
-
-  // It's exact whenever no missing packet could fall within the window, and only then.
-  claim if state.is_in_order(name) and not flight.is_disputed {
-    (result is :exact(_)) == gaps.is_settled(state, name, window)
-  }
-
-  // Exact or not, it's the highest reading that has arrived, and the earliest of any that tie.
-  claim if state.is_in_order(name) {
-    is_highest(result.reading(), state, name, window, packets.max_packets)
-  }
-
-  span = state.span_around(name, window)
-  var search = Search(window)
-  for row in state.packets_in(name, span) {
-    invariant search.window == window
-    invariant if state.is_in_order(name) {
-      gaps.is_walking(state, name, span, search.cursor, _rest.rows_left())
-    }
-
-    invariant if state.is_in_order(name) { has_searched(search, state, name) }
-    invariant every sent: List<Packet> {
-      if packets.is_flight(sent) and state.holds_part_of(name, sent) { search.is_right_for(sent) }
-    }
-
-    key = row.key()
-    packet = row.value()
-    prove key.0 == name and state.has_row(key, packet)
-
-    prove if state.is_in_order(name) { gaps.is_next(state, name, search.cursor, packet, window) }
-
-    spec before = search
-    search.add(packet)
-    proof {
-      if state.is_in_order(name) { search_goes_on(before, search, packet, state, name) }
-    }
-  }
-
-  prove if state.is_in_order(name) { gaps.is_finished(state, name, search.cursor, window) }
-  proof {
-    if state.is_in_order(name) { search_ends(search, state, name) }
-  }
-
-  search.finish(flight.total, flight.is_disputed)
-}
-
 pub fn verdict_text(verdict: Verdict) -> Text {
   match verdict {
     :unknown(reason) => "unknown reason={reason.name}"
@@ -231,68 +172,4 @@ spec fn listing_for(query: Query) -> Listing? {
     :spells(thresholds, window) => Listing { window, content: :spells(thresholds) }
     :status | :peak(_) => none
   }
-}
-
-// Whether this is the highest reading in the window, of the saved packets below `limit`.
-spec fn is_highest(
-  highest: Reading?,
-  state: State,
-  name: Text,
-  window: Window,
-  limit: Int,
-) -> Bool {
-  (if highest is some(best) {
-    any number: Sequence {
-      number < limit
-        and state.packet(name, number) is some(packet)
-        and peaks.was_taken(best, packet, window)
-    }
-  })
-    and every number: Sequence {
-      if number < limit and state.packet(name, number) is some(packet) {
-        peaks.tops(highest, packet, window)
-          and if highest is some(best) { peaks.is_first(best, packet, window) }
-      }
-    }
-}
-
-spec fn has_searched(search: Search, state: State, name: Text) -> Bool {
-  opaque
-
-  is_highest(search.highest, state, name, search.window, search.cursor.next)
-    and search.has_gap == any gap: Gap {
-      gaps.is_gap(state, name, gap)
-        and gap.reaches(search.window)
-        and gap.first < search.cursor.next
-    }
-}
-
-proof fn search_goes_on(before: Search, after: Search, packet: Packet, state: State, name: Text) {
-  spec window = before.window
-
-  require state.is_in_order(name),
-    has_searched(before, state, name),
-    gaps.is_next(state, name, before.cursor, packet, window)
-  require after.window == window, after.cursor == Cursor.past(packet)
-  require after.has_gap == (before.has_gap or before.cursor.gap_before(packet, window) is not none)
-  require peaks.is_higher_of(after.highest, before.highest, packet, window)
-
-  claim has_searched(after, state, name)
-
-  prove is_highest(after.highest, state, name, window, after.cursor.next)
-}
-
-proof fn search_ends(search: Search, state: State, name: Text) {
-  spec window = search.window
-
-  require state.is_in_order(name),
-    has_searched(search, state, name),
-    gaps.is_finished(state, name, search.cursor, window)
-
-  claim is_highest(search.highest, state, name, window, packets.max_packets)
-  claim gaps.is_settled(state, name, window)
-    == (not search.has_gap and search.cursor.gap_at_end(state.total(name), window) is none)
-
-  gaps.finds_gap_at_end(state, name, search.cursor, window)
-  gaps.settled_means_no_gap(state, name, window)
 }
