@@ -10,6 +10,9 @@ pub const max_packets = 1 << 32
 pub type Time = Int where 0 <= it <= max_time
 pub type Spacing = Int where 1 <= it <= max_spacing
 
+// The protocol gives a time in seconds, so the units of this are nanoseconds.
+pub type Seconds = Decimal(9)
+
 // A sum of times from several flights' clocks. Three of them can outgrow an Int.
 pub type TotalTime = i128 where it >= 0
 

@@ -1,8 +1,9 @@
 // One datagram's worth of a listing. A page ends with the time at which the next one begins, so the
 // server remembers nothing between pages, and a lost one can simply be asked for again.
 import ./packets { Reading, Time }
-import ./protocol { peak_text, tension_text, time_text }
+import ./replies
 import ./spells { Spell }
+import ./state { Flight }
 import ./timeline { Gap }
 
 // With its first and last lines, and one gap more, a reply stays within 1,400 bytes and isn't
@@ -49,21 +50,13 @@ pub fn Page.add(edit self, line: Line) {
   }
 }
 
-pub fn Page.text(self) -> Text {
-  @body + if @next is some(time) { "next {time_text(time)}" } else { "done" }
-}
+pub fn Page.text(self, flight: Flight) -> Text { replies.page_text(flight, @body, @next) }
 
 fn Line.text(self) -> Text {
   match self {
-    :reading(reading) => "{time_text(reading.time)} {tension_text(reading.tension)}"
-    :gap(gap) => {
-      last = if gap.last is some(sequence) { "{sequence}" } else { "?" }
-      after = gap.after.map(time_text) else "start"
-      before = gap.before.map(time_text) else "end"
-      "gap packets={gap.first}..{last} after={after} before={before}"
-    }
-    :spell(spell) =>
-      "spell first={time_text(spell.first)} last={time_text(spell.last)} {peak_text(spell.peak())}"
+    :reading(reading) => replies.reading_line(reading)
+    :gap(gap) => replies.gap_line(gap)
+    :spell(spell) => replies.spell_line(spell)
   }
 }
 

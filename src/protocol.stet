@@ -1,17 +1,11 @@
-// Parses a datagram into a request, and writes the numbers in a reply. README.md describes the
-// protocol.
-import ./packets {
-  Newtons, Packet, PacketCount, Reading, Sequence, Spacing, Tension, Time, TotalTime,
-}
-import ./peaks { Peak }
+// Parses a datagram into a request. README.md describes the protocol.
+import ./packets { Newtons, Packet, PacketCount, Seconds, Sequence, Spacing, Tension, Time }
 import ./spells { Thresholds }
 import ./state { FlightName, FlightNames, Message }
 import ./timeline { Window }
 
 // A reply repeats its list of flights. This leaves room for any verdict, within 1,400 bytes.
 const max_list_size = 1_200
-
-type Seconds = Decimal(9)
 
 pub table Verb | word: Str {
   data         | "DATA"
@@ -46,54 +40,6 @@ pub type Invalid =
   | limit
   | release
   | window
-
-// Replies can be lost, repeated and reordered too, so each one begins with this.
-pub fn Request.subject(self) -> Text {
-  match self {
-    :report(flight, :packet(packet)) => "DATA {flight} {packet.sequence}"
-    :report(flight, :end(total)) => "END {flight} {total}"
-    :ask(flight, :status) => "STATUS {flight}"
-    :ask(flight, :peak(window)) => "PEAK {flight} {window_text(window)}"
-    :ask(flight, :record(window)) => "RECORD {flight} {window_text(window)}"
-    :ask(flight, :gaps(window)) => "GAPS {flight} {window_text(window)}"
-    :ask(flight, :spells(thresholds, window)) =>
-      "SPELLS {flight} {thresholds_text(thresholds)} {window_text(window)}"
-    :load(flights, thresholds, window) =>
-      "LOAD {flights.join(",")} {thresholds_text(thresholds)} {window_text(window)}"
-  }
-}
-
-pub fn time_text(time: Time) -> Text { Seconds.units(time).text().without_trailing_zeros() }
-
-pub fn total_time_text(total: TotalTime) -> Text {
-  "{total / 1_000_000_000}.{Int(total % 1_000_000_000).zero_pad(9)}".without_trailing_zeros()
-}
-
-pub fn tension_text(tension: Tension) -> Text {
-  Newtons.units(tension.units).text().without_trailing_zeros()
-}
-
-// A lower bound has a label of its own, so that a script can't take it for the peak.
-pub fn peak_text(peak: Peak) -> Text {
-  match peak {
-    :exact(highest) => "exact peak={reading_text(highest)}"
-    :unknown(highest, reason) => "unknown lower_bound={reading_text(highest)} reason={reason.name}"
-  }
-}
-
-fn reading_text(highest: Reading?) -> Text {
-  reading = highest else return "none"
-  "{tension_text(reading.tension)} at={time_text(reading.time)}"
-}
-
-fn thresholds_text(thresholds: Thresholds) -> Text {
-  "{tension_text(thresholds.limit)} {tension_text(thresholds.release)}"
-}
-
-fn window_text(window: Window) -> Text {
-  to = if window.to == packets.max_time { "end" } else { time_text(window.to) }
-  "{time_text(window.from)} {to}"
-}
 
 // Returns none for a datagram that isn't meant for this server.
 pub fn verb_of(datagram: [u8]) -> Verb? {

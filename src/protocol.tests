@@ -1,3 +1,5 @@
+import ./replies { subject, tension_text, time_text, total_time_text }
+
 fn parsed(text: Str) -> Request { parse(verb_of(text) else panic("no verb"), "{text}\n") }
 
 test "times are read in seconds, and tensions in newtons" {
@@ -50,7 +52,7 @@ test "an end has one count" {
 }
 
 test "a window has both of its ends, or is the whole flight" {
-  expect parsed("PEAK kite 1.50 1.5").subject() == "PEAK kite 1.5 1.5"
+  expect subject(parsed("PEAK kite 1.50 1.5")) == "PEAK kite 1.5 1.5"
   expect parsed("PEAK kite {each("", "0 end")}") == :ask("kite", :peak(timeline.whole_flight))
   expect parsed("PEAK kite {each("1", "1 2 3")}") fails :arguments
   expect parsed("PEAK kite {each("2 1", "-1 1", "end end", "1 x")}") fails :window
@@ -63,7 +65,7 @@ test "a query with thresholds is refused for its number of words, or else its fi
   expect parsed("{verb} k {each("x", "1000.0001", "1000000001")} x x x") fails :limit
   expect parsed("{verb} k 5 {each("x", "0.0001", "-1000000001", "5.001")} x x") fails :release
   expect parsed("{verb} k 5 5 {each("7 3", "x 3", "end end")}") fails :window
-  expect parsed("{verb} k 5.0 -0.50 1.50 end").subject() == "{verb} k 5 -0.5 1.5 end"
+  expect subject(parsed("{verb} k 5.0 -0.50 1.50 end")) == "{verb} k 5 -0.5 1.5 end"
 }
 
 test "a number reads back as it was written" (time: Time, tension: Tension) {

@@ -4,9 +4,10 @@ import ./listings { Listing }
 import ./packets { Packet }
 import ./pages { Page }
 import ./peaks { Peak }
-import ./protocol { peak_text, Query, total_time_text }
+import ./protocol { Query }
+import ./replies { peak_text, status_text, verdict_text }
 import ./spells { Thresholds }
-import ./state { Conflict, Flight, FlightName, FlightNames, State }
+import ./state { FlightName, FlightNames, State }
 import ./timeline { Window }
 import ./verdicts { Verdict }
 
@@ -47,22 +48,22 @@ pub fn answer(state: State, name: FlightName, query: Query) -> Text? {
   // A listing's reply is the right page of the window that was asked for.
   claim if state.is_valid() and listing_for(query) is some(listing) and result is some(text) {
     any page: Page {
-      text == page_text(state.summary(name), page)
+      text == page.text(state.summary(name))
         and listings.is_right_until(page, timeline.past_clock + 1, state, name, listing)
     }
   }
 
   flight = try state.flight(name)
   match query {
-    :status => status(flight)
+    :status => status_text(flight)
     :peak(window) => peak_text(peaks.find_peak(state, name, flight, window))
     :record(window) | :gaps(window) => {
       listing = Listing { window, content: if query is :record(_) { :readings } else { :nothing } }
-      page_text(flight, listings.first_page(state, name, flight, listing))
+      listings.first_page(state, name, flight, listing).text(flight)
     }
     :spells(thresholds, window) => {
       listing = Listing { window, content: :spells(thresholds) }
-      page_text(flight, listings.first_page(state, name, flight, listing))
+      listings.first_page(state, name, flight, listing).text(flight)
     }
   }
 }
@@ -128,40 +129,6 @@ pub fn answer_load(
 
   verdict_text(given)
 }
-
-fn status(flight: Flight) -> Text {
-  expected = if flight.total is some(total) { "{total}" } else { "?" }
-  text = "{stage(flight)} packets={flight.packets}/{expected} readings={flight.readings}"
-  if flight.is_disputed { "{text} {cause_text(flight.first_conflict)}" } else { text }
-}
-
-fn stage(flight: Flight) -> Str {
-  if flight.is_disputed { "disputed" } else { flight.stage().name }
-}
-
-fn cause_text(first_conflict: Conflict?) -> Text {
-  conflict = first_conflict else return "first_conflict=unknown was=unknown"
-  message = match conflict.message {
-    :packet(sequence) => "DATA:{sequence}"
-    :end(total) => "END:{total}"
-  }
-
-  "first_conflict={message} was={conflict.stage_before.name}"
-}
-
-pub fn verdict_text(verdict: Verdict) -> Text {
-  match verdict {
-    :unknown(reason) => "unknown reason={reason.name}"
-    :exceeded_at_least(figures) =>
-      "exceeded min_spells={figures.spells} min_seconds={total_time_text(figures.duration)}"
-    :exceeded(figures) =>
-      "exceeded spells={figures.spells} seconds={total_time_text(figures.duration)}"
-    :within => "within"
-    :no_readings => "no_readings"
-  }
-}
-
-fn page_text(flight: Flight, page: Page) -> Text { "{stage(flight)}\n{page.text()}" }
 
 // ## Terms for claims
 

@@ -7,6 +7,7 @@ import server/saved_state
 import server/store
 import ./protocol { Request }
 import ./queries
+import ./replies { Outcome }
 import ./state { database, FlightName, Message, Receipt, State }
 
 const save_timeout = 10s
@@ -14,8 +15,6 @@ const save_timeout = 10s
 // Slow queries that piled up would take every task, and the sensor's packets would be dropped.
 pub const max_queries_at_once = 32
 pub shared port Queries = Semaphore
-
-type Outcome = ok(Text) | refused(Text)
 
 // Returns none for anything but a request. Two servers that replied to each other's errors would
 // never stop.
@@ -31,26 +30,22 @@ pub fn reply_to(datagram: [u8]) -> Text? {
   // accepts gets a reply that names it, whatever the answer is.
   claim if result is some(text) {
     every protocol.parse(_, _) returned request {
-      text.starts_with("OK {request.subject()} ") or text.starts_with("ERR {request.subject()} ")
+      text.starts_with("OK {replies.subject(request)} ")
+        or text.starts_with("ERR {replies.subject(request)} ")
     }
   }
 
   verb = try protocol.verb_of(datagram)
-  request = protocol.parse(verb, datagram) catch part {
-    return "ERR {verb.word} invalid {part.name}\n"
-  }
+  request = protocol.parse(verb, datagram) catch part { return replies.invalid_reply(verb, part) }
 
   // If a change can't read a row, the store stops its task. That mustn't be the one that replies.
   outcome = tasks.isolated(() => carry_out(request)) catch e {
     // A shutdown cancels the queries that are still running.
     if not tasks.is_canceled() { Log.line("a request failed: {e}") }
-    Outcome.refused("down")
+    Outcome.refused(:down)
   }
 
-  match outcome {
-    :ok(answer) => "OK {request.subject()} {answer}\n"
-    :refused(reason) => "ERR {request.subject()} {reason}\n"
-  }
+  replies.reply(request, outcome)
 }
 
 fn carry_out(request: Request) -> Outcome {
@@ -77,7 +72,7 @@ fn save(flight: FlightName, message: Message) -> Outcome {
 
   match receipt {
     :stored | :duplicate => :ok(receipt.name)
-    :conflict => :refused(receipt.name)
+    :conflict => :refused(:conflict)
   }
 }
 
@@ -85,10 +80,10 @@ fn ask(query: fn(State) -> Text?) -> Outcome {
   answer = semaphore.with_permit(Queries, 0s, () => {
     store.read_state(database.state(), query)
   }) catch tasks.CancelReason(:timed_out) {
-    return :refused("busy")
+    return :refused(:busy)
   }
 
-  :ok(answer else return :refused("no_such_flight"))
+  :ok(answer else return :refused(:no_such_flight))
 }
 
 // ## Terms for claims

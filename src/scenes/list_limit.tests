@@ -2,7 +2,7 @@
 import server/scenarios
 import ../helpers/in_memory { parsed }
 import ../helpers/server { send, send_all, with_server }
-import ../queries { verdict_text }
+import ../replies
 import ../verdicts
 
 with scenarios
@@ -90,5 +90,6 @@ test "the longest list leaves room in its reply for any verdict" {
   request =
     parsed("LOAD {list} -999999999.999 -999999999.999 3999999999.999999998 3999999999.999999999")
   figures = verdicts.Figures { spells: 1 << 56, duration: i128.max_value() }
-  expect "OK {request.subject()} {verdict_text(:exceeded_at_least(figures))}\n".size <= 1_400
+  expect replies.reply(request, :ok(replies.verdict_text(:exceeded_at_least(figures)))).size
+    <= 1_400
 }
