@@ -10,8 +10,8 @@ import ./spells { Finder, Spell, Thresholds, View }
 import ./state { Flight, FlightName, State }
 import ./timeline { Cursor, Gap, whole_flight, Window }
 
-// What's listed among the gaps.
-pub type Content = nothing | readings | spells(Thresholds)
+// Every listing has the gaps, and may have the readings or the spells among them.
+pub type Content = only_gaps | readings | spells(Thresholds)
 
 pub data Listing { window: Window, content: Content }
 
@@ -24,11 +24,21 @@ pub fn first_page(saved: State, name: FlightName, flight: Flight, listing: Listi
     is_right_until(result, timeline.past_clock + 1, saved, name, listing)
   }
 
-  window = listing.window
-  if listing.content is :spells(thresholds) {
-    return first_page_of_spells(saved, name, flight, thresholds, window)
+  match listing.content {
+    :only_gaps | :readings => first_page_of_record(saved, name, flight, listing)
+    :spells(thresholds) => first_page_of_spells(saved, name, flight, thresholds, listing.window)
+  }
+}
+
+// A listing of only the gaps is the record with its readings left out.
+fn first_page_of_record(saved: State, name: FlightName, flight: Flight, listing: Listing) -> Page {
+  proved require flight == saved.summary(name), listing.content is not :spells(_)
+
+  claim if saved.is_in_order(name) {
+    is_right_until(result, timeline.past_clock + 1, saved, name, listing)
   }
 
+  window = listing.window
   span = saved.span_around(name, window)
   var page = Page(pages.max_body_size), cursor = Cursor {}
   for row in saved.packets_in(name, span) {
@@ -84,7 +94,7 @@ fn add_readings(
     is_right_until(page, packet.true_end() + 1, saved, name, listing)
   }
 
-  if listing.content is :nothing { return }
+  if listing.content is :only_gaps { return }
   for index in 0..packet.samples.size {
     // The page is right as far as the reading before this one.
     invariant if was_right and index > 0 {

@@ -1,13 +1,14 @@
-// Answers the engineer's questions about a flight. Nothing here changes the state.
+// Hands each of the engineer's questions to the code that answers it. Nothing here changes the
+// state.
 import ./gaps
-import ./listings { Listing }
+import ./listings { Content, Listing }
 import ./packets { Packet }
 import ./pages { Page }
 import ./peaks { Peak }
 import ./protocol { Query }
 import ./replies { peak_text, status_text, verdict_text }
 import ./spells { Thresholds }
-import ./state { FlightName, FlightNames, State }
+import ./state { Flight, FlightName, FlightNames, State }
 import ./timeline { Window }
 import ./verdicts { Verdict }
 
@@ -57,15 +58,16 @@ pub fn answer(state: State, name: FlightName, query: Query) -> Text? {
   match query {
     :status => status_text(flight)
     :peak(window) => peak_text(peaks.find_peak(state, name, flight, window))
-    :record(window) | :gaps(window) => {
-      listing = Listing { window, content: if query is :record(_) { :readings } else { :nothing } }
-      listings.first_page(state, name, flight, listing).text(flight)
-    }
-    :spells(thresholds, window) => {
-      listing = Listing { window, content: :spells(thresholds) }
-      listings.first_page(state, name, flight, listing).text(flight)
-    }
+    :record(window) => list(state, name, flight, window, :readings)
+    :gaps(window) => list(state, name, flight, window, :only_gaps)
+    :spells(thresholds, window) => list(state, name, flight, window, :spells(thresholds))
   }
+}
+
+fn list(state: State, name: FlightName, flight: Flight, window: Window, content: Content) -> Text {
+  proved require flight == state.summary(name)
+
+  listings.first_page(state, name, flight, Listing { window, content }).text(flight)
 }
 
 // Answers `LOAD`. Returns none if the server hasn't heard of one of the flights.
@@ -135,7 +137,7 @@ pub fn answer_load(
 spec fn listing_for(query: Query) -> Listing? {
   match query {
     :record(window) => Listing { window, content: :readings }
-    :gaps(window) => Listing { window, content: :nothing }
+    :gaps(window) => Listing { window, content: :only_gaps }
     :spells(thresholds, window) => Listing { window, content: :spells(thresholds) }
     :status | :peak(_) => none
   }
