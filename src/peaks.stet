@@ -122,9 +122,6 @@ fn Search.finish(self, total: PacketCount?, is_disputed: Bool) -> Peak {
 }
 
 fn highest_of(so_far: Reading?, packet: Packet, window: Window) -> Reading? {
-  claim tops(result, packet, window)
-  claim if so_far is some(earlier) { result is some(best) and best.tension >= earlier.tension }
-  claim result == so_far or (result is some(best) and was_taken(best, packet, window))
   claim is_higher_of(result, so_far, packet, window)
 
   var highest = so_far

@@ -80,7 +80,8 @@ pub fn answer_load(
   claim (result is none) == any name in names { not state.has_flight(name) }
 
   // **Verdicts.** The reply is the verdict that's due. Whichever packets were lost, and whatever
-  // they held, it's true of the flights.
+  // they held, it's true of the flights. `verdicts.one_is_judged_alone` has what that means for a
+  // list of one.
   claim if state.is_valid() and result is some(text) {
     any verdict: Verdict {
       text == verdict_text(verdict)
@@ -100,20 +101,6 @@ pub fn answer_load(
       == every name in names { Verdict.within.is_due(state, name, thresholds, window) }
   }
 
-  // A list of one flight gets that flight's own verdict.
-  claim if state.is_valid() and names is [name] and result is some(text) {
-    any verdict: Verdict {
-      text == verdict_text(verdict)
-        and text.starts_with("within") == (verdict is :within)
-        and verdict.is_due(state, name, thresholds, window)
-        and every sent: List<Packet> {
-          if packets.is_flight(sent) and state.holds_part_of(name, sent) {
-            verdict.is_true_of(sent, thresholds, window)
-          }
-        }
-    }
-  }
-
   given = try verdicts.judge_all(state, names, thresholds, window)
   prove every flown: List<List<Packet>> {
     if state.is_valid() and verdicts.holds_parts_of(state, names, flown) {
@@ -121,12 +108,6 @@ pub fn answer_load(
     }
   } by {
     verdicts.total_is_true(given, state, names, thresholds, window, flown)
-  }
-
-  proof {
-    if state.is_valid() and names.size == 1 {
-      verdicts.one_is_judged_alone(given, state, names, thresholds, window)
-    }
   }
 
   verdict_text(given)

@@ -163,37 +163,16 @@ pub inline fn State.packets_in(
 
 // A flight begins with whichever of its messages arrives first.
 pub fn State.receive(edit self, name: FlightName, message: Message) -> Receipt {
-  // Only a new packet adds to the record, and it's saved just as it was sent.
-  claim if message is :packet(packet) and result is :stored {
-    (old @packets).row((name, packet.sequence)) is none
-      and @packets.differs_only_at(old @packets, (name, packet.sequence))
-  } else {
-    every key: PacketKey { @packets.row(key) == (old @packets).row(key) }
-  }
-
-  claim if message is :packet(packet) and result is not :conflict {
-    @has_row((name, packet.sequence), packet)
-  }
-
-  claim if message is :packet(packet) and (old self).has_row((name, packet.sequence), packet) {
-    result is :duplicate
-  }
-
-  claim if result is :conflict { @flights.row(name)?.is_disputed == true }
-
-  // **Conflicts.** A message is refused exactly if it contradicts itself or one that's saved.
+  // **The receipt.** A message is a duplicate exactly if it's saved already. It's a conflict
+  // exactly if it contradicts itself or one that's saved.
+  claim (result is :duplicate) == (old self).holds(name, message)
   claim if (old self).is_valid()
       and ((old self).ends_in_time(name) or not (old self).holds(name, message)) {
     (result is :conflict) == not (old self).admits(name, message)
   }
 
-  claim if (old self).is_valid() { @is_valid() }
-  claim every other: Text {
-    if (old self).is_valid() and (old self).ends_in_time(other) { @ends_in_time(other) }
-  }
-
-  // A message that isn't refused is saved, and nothing else is.
-  claim if (old self).is_valid() { (result is :duplicate) == (old self).holds(name, message) }
+  // **What's saved.** A message that isn't refused is saved, and nothing else is. No row of packets
+  // is written but a new packet's own.
   claim every other: Text {
     every held: Message {
       @holds(other, held)
@@ -202,7 +181,14 @@ pub fn State.receive(edit self, name: FlightName, message: Message) -> Receipt {
     }
   }
 
-  // Only a conflict puts a flight in dispute.
+  claim if message is :packet(packet) and result is :stored {
+    (old @packets).row((name, packet.sequence)) is none
+      and @packets.differs_only_at(old @packets, (name, packet.sequence))
+  } else {
+    every key: PacketKey { @packets.row(key) == (old @packets).row(key) }
+  }
+
+  // **Disputes.** A conflict puts its flight in dispute, and nothing else does.
   claim every other: Text {
     @is_disputed(other)
       == ((old self).is_disputed(other) or (other == name and result is :conflict))
@@ -218,6 +204,12 @@ pub fn State.receive(edit self, name: FlightName, message: Message) -> Receipt {
 
   claim every other: Text {
     (other == name and begins_dispute) or @first_conflict(other) == (old self).first_conflict(other)
+  }
+
+  // Those are the rules. The rest is what they achieve, beginning with what `State.rules` needs.
+  claim if (old self).is_valid() { @is_valid() }
+  claim every other: Text {
+    if (old self).is_valid() and (old self).ends_in_time(other) { @ends_in_time(other) }
   }
 
   // **A working sensor is never refused,** and what's saved stays part of its flight.
