@@ -43,39 +43,33 @@ pub fn judge_all(
 
   if flights.any(flight => flight.is_disputed) { return :unknown(:conflict) }
 
-  var verdict = Verdict.within  // Joining this to any verdict leaves it as it is.
+  var findings = Findings {}
   for at, name in names {
     invariant if saved.is_valid() {
-      verdict.fits(seen_total(saved, names[..at], thresholds, window))
+      findings.matches(seen_total(saved, names[..at], thresholds, window))
     }
 
     proof total_grows(saved, names, thresholds, window, at)
-    verdict = verdict.plus(judge(saved, name, flights[at], thresholds, window))
+    findings = findings.plus(examine(saved, name, flights[at], thresholds, window))
   }
 
-  verdict
+  findings.verdict()
 }
 
-// Joins the verdicts on different flights, which aren't disputed.
-fn Verdict.plus(self, other: Verdict) -> Verdict {
-  claim every a: Count {
-    every b: Count {
-      if @fits(a) and other.fits(b) and a.is_sane() and b.is_sane() { result.fits(a.plus(b)) }
-    }
+// What a window holds, over any number of flights. A flight is empty if it has no reading there.
+data Findings {
+  figures: Figures = Figures {},
+  has_gap: Bool = false,
+  has_empty_flight: Bool = false,
+}
+
+fn Findings.plus(self, other: Findings) -> Findings {
+  Findings {
+    figures: @figures.plus(other.figures),
+    has_gap: @has_gap or other.has_gap,
+    has_empty_flight: @has_empty_flight or other.has_empty_flight,
   }
-
-  verdict_on(
-    @figures().plus(other.figures()),
-    has_gap: @has_gap() or other.has_gap(),
-    has_reading: self is :within and other is :within,
-  )
 }
-
-fn Verdict.figures(self) -> Figures {
-  if self is :exceeded_at_least(figures) | :exceeded(figures) { figures } else { Figures {} }
-}
-
-fn Verdict.has_gap(self) -> Bool { self is :exceeded_at_least(_) | :unknown(:missing) }
 
 fn Figures.plus(self, other: Figures) -> Figures {
   Figures {
@@ -86,34 +80,28 @@ fn Figures.plus(self, other: Figures) -> Figures {
   }
 }
 
-fn verdict_on(figures: Figures, has_gap: Bool, has_reading: Bool) -> Verdict {
-  if figures.spells > 0 {
-    return if has_gap { :exceeded_at_least(figures) } else { :exceeded(figures) }
+fn Findings.verdict(self) -> Verdict {
+  if @figures.spells > 0 {
+    return if @has_gap { :exceeded_at_least(@figures) } else { :exceeded(@figures) }
   }
 
-  if has_gap { return :unknown(:missing) }
-  if has_reading { :within } else { :no_readings }
+  if @has_gap { return :unknown(:missing) }
+  if @has_empty_flight { :no_readings } else { :within }
 }
 
-fn judge(
+// Walks one flight's window.
+fn examine(
   saved: State,
   name: FlightName,
   flight: Flight,
   thresholds: Thresholds,
   window: Window,
-) -> Verdict {
+) -> Findings {
   proved require flight == saved.summary(name)
 
-  claim if saved.is_in_order(name) { result.is_due(saved, name, thresholds, window) }
-  claim every sent: List<Packet> {
-    if saved.is_in_order(name) and packets.is_flight(sent) and saved.holds_part_of(name, sent) {
-      result.is_true_of(sent, thresholds, window)
-    }
-  } by {
-    verdict_is_true(result, saved, name, thresholds, window, sent)
+  claim if saved.is_in_order(name) {
+    result.matches(total_in(charts.seen(saved, name), thresholds, window))
   }
-
-  if flight.is_disputed { return :unknown(:conflict) }
 
   spec chart = charts.seen(saved, name)
   span = saved.span_around(name, window)
@@ -204,9 +192,13 @@ fn Tally.add_duration(edit self, ended: Spell?) {
     else panic("a flight's readings are in order, so its spells don't overlap")
 }
 
-fn Tally.finish(edit self) -> Verdict {
+fn Tally.finish(edit self) -> Findings {
+  claim every count: Count {
+    if (old self).matches(count) { result.matches(count.total()) }
+  }
+
   @add_duration(@finder.end_run(none))
-  verdict_on(@figures, @has_gap, @has_reading)
+  Findings { figures: @figures, has_gap: @has_gap, has_empty_flight: not @has_reading }
 }
 
 // ## Terms for claims
@@ -220,7 +212,7 @@ pub spec fn Verdict.is_due(
   window: Window,
 ) -> Bool {
   if saved.is_disputed(name) { return self is :unknown(:conflict) }
-  @fits(count_of(charts.seen(saved, name), thresholds, window))
+  @fits(total_in(charts.seen(saved, name), thresholds, window))
 }
 
 pub spec fn Verdict.is_due_for_all(
@@ -235,17 +227,17 @@ pub spec fn Verdict.is_due_for_all(
 }
 
 // The table's rows, after the one for a dispute.
-spec fn Verdict.fits(self, count: Count) -> Bool {
-  if count.spells > 0 and count.has_gap {
-    return self is :exceeded_at_least(figures) and count.has_figures(figures)
+spec fn Verdict.fits(self, total: Total) -> Bool {
+  if total.spells > 0 and total.has_gap {
+    return self is :exceeded_at_least(figures) and total.has_figures(figures)
   }
 
-  if count.spells > 0 {
-    return self is :exceeded(figures) and count.has_figures(figures)
+  if total.spells > 0 {
+    return self is :exceeded(figures) and total.has_figures(figures)
   }
 
-  if count.has_gap { return self is :unknown(:missing) }
-  if count.has_reading { self is :within } else { self is :no_readings }
+  if total.has_gap { return self is :unknown(:missing) }
+  if total.has_empty_flight { self is :no_readings } else { self is :within }
 }
 
 // `sent` is everything that the sensor sent, including the packets that never arrived.
@@ -255,14 +247,14 @@ pub spec fn Verdict.is_true_of(
   thresholds: Thresholds,
   window: Window,
 ) -> Bool {
-  real = count_of(charts.flown(sent), thresholds, window)
+  real = total_in(charts.flown(sent), thresholds, window)
   match self {
     :unknown(_) => true
     :exceeded_at_least(figures) =>
       figures.spells <= real.spells and figures.duration <= real.duration
     :exceeded(figures) => real.has_figures(figures)
-    :no_readings => not real.has_reading
-    :within => real.has_reading and keeps_to_limit(sent, thresholds, window)
+    :no_readings => real.has_empty_flight
+    :within => not real.has_empty_flight and keeps_to_limit(sent, thresholds, window)
   }
 }
 
@@ -300,47 +292,56 @@ pub spec fn holds_parts_of(saved: State, names: [FlightName], flown: [List<Packe
   }
 }
 
+// What a whole window holds, over any number of flights.
+spec data Total { spells: Int, duration: Int, has_gap: Bool, has_empty_flight: Bool }
+
+spec fn Total.has_figures(self, figures: Figures) -> Bool {
+  figures.spells == @spells and figures.duration == @duration
+}
+
 spec fn seen_total(
   saved: State,
   names: [FlightName],
   thresholds: Thresholds,
   window: Window,
-) -> Count {
-  total_of(names.map(name => count_of(charts.seen(saved, name), thresholds, window)))
+) -> Total {
+  sum_of(names.map(name => total_in(charts.seen(saved, name), thresholds, window)))
 }
 
-spec fn real_total(flown: [List<Packet>], thresholds: Thresholds, window: Window) -> Count {
-  total_of(flown.map(sent => count_of(charts.flown(sent), thresholds, window)))
+spec fn real_total(flown: [List<Packet>], thresholds: Thresholds, window: Window) -> Total {
+  sum_of(flown.map(sent => total_in(charts.flown(sent), thresholds, window)))
 }
 
-spec fn total_of(counts: [Count]) -> Count {
-  Count {
-    spells: counts.sum(count => count.spells),
-    duration: counts.sum(count => count.duration),
-    has_reading: counts.all(count => count.has_reading),
-    has_gap: counts.any(count => count.has_gap),
+spec fn sum_of(totals: [Total]) -> Total {
+  Total {
+    spells: totals.sum(total => total.spells),
+    duration: totals.sum(total => total.duration),
+    has_gap: totals.any(total => total.has_gap),
+    has_empty_flight: totals.any(total => total.has_empty_flight),
   }
+}
+
+spec fn total_in(chart: Chart, thresholds: Thresholds, window: Window) -> Total {
+  count_until(chart, thresholds, window, past_clock + 1).total()
 }
 
 // Readings that are all above the release. They're a spell if one is above the limit.
 spec data Run { first: Int, last: Int, is_spell: Bool }
 
-// What a window holds up to some instant. A run is counted once it's closed.
+// What one flight's window holds up to some instant. A run is counted once it's closed.
 spec data Count {
   spells: Int = 0,
   duration: Int = 0,
   run: Run? = none,
-  may_join: Bool = false,     // whether a spell has been counted since the last release
-  has_reading: Bool = false,  // in a total, whether every flight has one
+  may_join: Bool = false,  // whether a spell has been counted since the last release
+  has_reading: Bool = false,
   has_gap: Bool = false,
-}
-
-spec fn count_of(chart: Chart, thresholds: Thresholds, window: Window) -> Count {
-  count_until(chart, thresholds, window, past_clock + 1).closed()
 }
 
 spec fn count_until(chart: Chart, thresholds: Thresholds, window: Window, until: Int) -> Count {
   opaque
+
+  claim result.spells >= 0
 
   if until <= 0 { return Count {} }
   time = until - 1
@@ -374,6 +375,12 @@ spec fn Count.closed(self) -> Count {
   }
 }
 
-spec fn Count.has_figures(self, figures: Figures) -> Bool {
-  figures.spells == @spells and figures.duration == @duration
+// The window's total, if nothing more is in it.
+spec fn Count.total(self) -> Total {
+  Total {
+    spells: @closed().spells,
+    duration: @closed().duration,
+    has_gap: @has_gap,
+    has_empty_flight: not @has_reading,
+  }
 }

@@ -1,25 +1,20 @@
-// Why the verdicts on single flights add up to the one that's due for a list, in any order, and why
-// that's true of the real flights.
+// Why the findings on single flights add up to the verdict that's due for a list, in any order, and
+// why that's true of the real flights.
 part of verdicts
 
-spec fn Count.plus(self, other: Count) -> Count {
-  Count {
+spec fn Findings.matches(self, total: Total) -> Bool {
+  total.has_figures(@figures)
+    and @has_gap == total.has_gap
+    and @has_empty_flight == total.has_empty_flight
+}
+
+spec fn Total.plus(self, other: Total) -> Total {
+  Total {
     spells: @spells + other.spells,
     duration: @duration + other.duration,
-    has_reading: @has_reading and other.has_reading,
     has_gap: @has_gap or other.has_gap,
+    has_empty_flight: @has_empty_flight or other.has_empty_flight,
   }
-}
-
-// No time is counted without a spell, so a verdict that has no figures leaves nothing out.
-spec fn Count.is_sane(self) -> Bool {
-  @spells > 0 or (@spells == 0 and @duration == 0 and not @may_join)
-}
-
-proof fn count_is_sane(chart: Chart, thresholds: Thresholds, window: Window, until: Int) {
-  claim count_until(chart, thresholds, window, until).is_sane()
-
-  if until > 0 { count_is_sane(chart, thresholds, window, until - 1) }
 }
 
 proof fn total_grows(
@@ -32,12 +27,8 @@ proof fn total_grows(
   require 0 <= at < names.size
 
   spec before = seen_total(saved, names[..at], thresholds, window)
-  spec count = count_of(charts.seen(saved, names[at]), thresholds, window)
-  claim seen_total(saved, names[..at + 1], thresholds, window) == before.plus(count)
-  claim before.is_sane() and count.is_sane()
-
-  count_is_sane(charts.seen(saved, names[at]), thresholds, window, past_clock + 1)
-  if at > 0 { total_grows(saved, names, thresholds, window, at - 1) }
+  spec added = total_in(charts.seen(saved, names[at]), thresholds, window)
+  claim seen_total(saved, names[..at + 1], thresholds, window) == before.plus(added)
 }
 
 // **The order of the names never changes the verdict.**
@@ -56,7 +47,7 @@ pub proof fn order_is_ignored(
 
   claim on_a == on_b
 
-  // The prover knows that reordering keeps a sum. This carries over a dispute, a gap or a reading.
+  // The prover knows that reordering keeps a sum. This carries over what any one flight has.
   permutation_has_same_items(a, b)
 }
 
@@ -83,23 +74,25 @@ pub proof fn one_is_judged_alone(
 
 // ## The real flights
 
-spec fn Count.is_part_of(self, real: Count) -> Bool {
+spec fn Total.is_part_of(self, real: Total) -> Bool {
   @spells <= real.spells
     and @duration <= real.duration
     and if not @has_gap {
-      @spells == real.spells and @duration == real.duration and @has_reading == real.has_reading
+      @spells == real.spells
+        and @duration == real.duration
+        and @has_empty_flight == real.has_empty_flight
     }
 }
 
-proof fn total_is_part(seen: [Count], real: [Count]) {
+proof fn total_is_part(seen: [Total], real: [Total]) {
   require seen.size == real.size
-  require every i in 0..seen.size { seen[i].is_part_of(real[i]) and seen[i].is_sane() }
+  require every i in 0..seen.size { seen[i].is_part_of(real[i]) and seen[i].spells >= 0 }
 
   decreases seen.size
 
-  claim total_of(seen).is_part_of(total_of(real))
-  claim total_of(seen).spells >= 0
-  claim every count in seen { count.spells <= total_of(seen).spells }
+  claim sum_of(seen).is_part_of(sum_of(real))
+  claim sum_of(seen).spells >= 0
+  claim every total in seen { total.spells <= sum_of(seen).spells }
 
   if seen.size > 0 { total_is_part(seen[..seen.size - 1], real[..seen.size - 1]) }
 }
@@ -117,9 +110,9 @@ pub proof fn total_is_true(
 
   claim verdict.is_true_of_all(flown, thresholds, window)
 
-  spec seen = names.map(name => count_of(charts.seen(saved, name), thresholds, window))
-  spec real = flown.map(sent => count_of(charts.flown(sent), thresholds, window))
-  prove every i in 0..names.size { seen[i].is_part_of(real[i]) and seen[i].is_sane() } by {
+  spec seen = names.map(name => total_in(charts.seen(saved, name), thresholds, window))
+  spec real = flown.map(sent => total_in(charts.flown(sent), thresholds, window))
+  prove every i in 0..names.size { seen[i].is_part_of(real[i]) and seen[i].spells >= 0 } by {
     charts.seen_is_part_of_flown(saved, names[i], flown[i])
     part_trails_whole(
       charts.seen(saved, names[i]),
@@ -128,7 +121,6 @@ pub proof fn total_is_true(
       window,
       past_clock + 1,
     )
-    count_is_sane(charts.seen(saved, names[i]), thresholds, window, past_clock + 1)
   }
 
   total_is_part(seen, real)

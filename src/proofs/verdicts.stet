@@ -203,7 +203,7 @@ proof fn verdict_is_true(
 proof fn no_spell_means_within(sent: [Packet], thresholds: Thresholds, window: Window) {
   spec flown = charts.flown(sent)
 
-  require packets.is_flight(sent), count_of(flown, thresholds, window).spells <= 0
+  require packets.is_flight(sent), total_in(flown, thresholds, window).spells <= 0
 
   claim keeps_to_limit(sent, thresholds, window)
 
