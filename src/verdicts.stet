@@ -49,7 +49,6 @@ pub fn judge_all(
       findings.matches(seen_total(saved, names[..at], thresholds, window))
     }
 
-    proof total_grows(saved, names, thresholds, window, at)
     findings = findings.plus(examine(saved, name, flights[at], thresholds, window))
   }
 
@@ -297,6 +296,12 @@ spec data Total { spells: Int, duration: Int, has_gap: Bool, has_empty_flight: B
 
 spec fn Total.has_figures(self, figures: Figures) -> Bool {
   figures.spells == @spells and figures.duration == @duration
+}
+
+spec fn Findings.matches(self, total: Total) -> Bool {
+  total.has_figures(@figures)
+    and @has_gap == total.has_gap
+    and @has_empty_flight == total.has_empty_flight
 }
 
 spec fn seen_total(

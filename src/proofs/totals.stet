@@ -1,35 +1,6 @@
-// Why the findings on single flights add up to the verdict that's due for a list, in any order, and
-// why that's true of the real flights.
+// Why the verdict that's due for a list doesn't depend on its order, and is true of the real
+// flights.
 part of verdicts
-
-spec fn Findings.matches(self, total: Total) -> Bool {
-  total.has_figures(@figures)
-    and @has_gap == total.has_gap
-    and @has_empty_flight == total.has_empty_flight
-}
-
-spec fn Total.plus(self, other: Total) -> Total {
-  Total {
-    spells: @spells + other.spells,
-    duration: @duration + other.duration,
-    has_gap: @has_gap or other.has_gap,
-    has_empty_flight: @has_empty_flight or other.has_empty_flight,
-  }
-}
-
-proof fn total_grows(
-  saved: State,
-  names: [FlightName],
-  thresholds: Thresholds,
-  window: Window,
-  at: Int,
-) {
-  require 0 <= at < names.size
-
-  spec before = seen_total(saved, names[..at], thresholds, window)
-  spec added = total_in(charts.seen(saved, names[at]), thresholds, window)
-  claim seen_total(saved, names[..at + 1], thresholds, window) == before.plus(added)
-}
 
 // **The order of the names never changes the verdict.**
 pub proof fn order_is_ignored(
