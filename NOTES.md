@@ -23,9 +23,6 @@ None.
 - `END` carries no time, so if a flight's last packet is missing, every window that reaches past the latest reading is unknown.
 - A packet is a conflict if it leaves no time for the missing ones before or after it, at a nanosecond each. So packet 1 can't start at time 0, and an `END` can't count more packets than fit before the clock runs out.
 - The first version did save such an `END`. Its flight stays `incomplete`, and any window that runs to `end`, or to 4,000,000,000, lists the gap and has an unknown peak, with `reason=missing`.
-- A packet whose clock has jumped forward is saved if nothing contradicts it yet. The good packets after it are then conflicts, so they dispute the flight and aren't kept.
-- An invalid message doesn't dispute its flight, and its packet stays missing. A conflict that gets `down` may not dispute it either, since a flight is disputed only once the conflict is saved.
-- A short query may wait behind long ones, and gets no `busy` for that.
 - At a shutdown, datagrams that the server hasn't read yet are lost like any others, and queries that are still running get `down`.
 - Each page of a listing shows the flight as it was when that page was asked for.
 - The gaps that make a spell `missing` are those that `GAPS` lists for the whole flight. So none follows an open flight's reading at 4,000,000,000, where the clock runs out, but one does if the first version saved an `END` that counts more packets.

@@ -1,15 +1,19 @@
 # Tether test flight logger
 
-A UDP server that logs a kite line's tension during test flights. It rebuilds each flight's timeline from packets that may be lost, repeated or reordered, and calls a peak load exact only if no missing packet could fall within the window. It also finds the spells in which the line was overloaded, and judges one flight, or all of a line's flights, against its load limit.
+This UDP server logs a kite line's tension during test flights, so that an engineer can tell afterward how hard the line was pulled, and whether it passed its load limit.
+
+A sensor on the tether sends its readings in packets, which may be lost, repeated or reordered. The server rebuilds each flight's timeline from them. It calls a peak exact, or clears a line, only if no missing packet could change the answer.
 
 ## Running it
+
+Build the server and start it. It keeps running, so give it a terminal of its own:
 
     stet build
     tmp/main --listen 127.0.0.1:9000 --data data
 
-Flights are saved in the `--data` folder, and SIGTERM stops the server once it has answered the requests that it has read. To hear a real sensor, listen on the test site's network. Keep it off the internet: there's no sign-in, and a forged sender address would aim its replies at someone else.
+It's ready once it prints `listening on 127.0.0.1:9000`, and it saves flights in the `--data` folder. To hear a real sensor, listen on the test site's network. Keep it off the internet: there's no sign-in, and a forged sender address would aim its replies at someone else.
 
-In bash, this sends a request and prints its reply:
+In a second terminal, paste this into bash. It sends a request and prints the reply:
 
 ```bash
 ask() {
@@ -19,7 +23,7 @@ ask() {
 }
 ```
 
-Here packet 1, which has the launch's peak, arrives late:
+Now play the sensor and the engineer. The examples go on from each other, starting with an empty data folder, and their comments show the replies. Here packet 1, which has the launch's peak, arrives late:
 
 ```bash
 ask DATA kite 0 0 1 100 120 110         # OK DATA kite 0 stored
@@ -34,34 +38,6 @@ ask RECORD kite 2 3                     # OK RECORD kite 2 3 incomplete
                                         # done
 ask DATA kite 1 2.1 0.01 500 812.5 700  # OK DATA kite 1 stored
 ask PEAK kite 1 3                       # OK PEAK kite 1 3 exact peak=812.5 at=2.11
-```
-
-With this, `record kite` prints the whole flight's record, however many pages it has. It asks up to five times for a page that gets no reply:
-
-```bash
-record() {
-  local from=0 request try page lines last
-  while true; do
-    request="RECORD $1 $from end"
-    for try in 1 2 3 4 5; do
-      if page=$(ask "$request"); then
-        case $page in "OK $request "* | "ERR $request "* | "ERR RECORD invalid "*) break ;; esac
-      fi
-      page=  # There was no reply, or a late one to some other request.
-    done
-    [[ $page == OK* ]] || break
-    lines=${page#*$'\n'} last=${page##*$'\n'}
-    printf %s "${lines%"$last"}" || return 1
-    if [[ $last == done ]]; then
-      [[ ${page%%$'\n'*} != *" disputed" ]] && return
-      echo "the flight is disputed, so its record may be wrong" >&2
-      return 1
-    fi
-    from=${last#next }
-  done
-  echo "the record stops short: ${page:-no reply}" >&2
-  return 1
-}
 ```
 
 ### Checking a flight against a limit
@@ -94,7 +70,59 @@ ask LOAD kite,kite-2 800 650             # OK LOAD kite,kite-2 800 650 0 end exc
 
 The server doesn't know which flights used a line, so **`within` covers only those that you name.** The reply doesn't say which flight had a spell, a gap, a dispute or no readings, or was never heard of. To find it, ask about each one alone.
 
-A list takes as long as its flights do one by one, so raise `ask`'s timeout for long ones. If a list is over 1,200 bytes, ask in parts, and clear the line only if every part is `within`.
+A day's flight at 1,000 readings a second takes a second or two to judge, and a list takes as long as its flights do one by one, so raise `ask`'s timeout for long ones. If a list is over 1,200 bytes, ask in parts, and clear the line only if every part is `within`.
+
+### Printing a whole record
+
+A long record takes many pages. Once you've pasted this in too, `record kite` prints them all. It asks up to five times for a page that gets no reply:
+
+```bash
+record() {
+  local from=0 request try page lines last
+  while true; do
+    request="RECORD $1 $from end"
+    for try in 1 2 3 4 5; do
+      if page=$(ask "$request"); then
+        case $page in "OK $request "* | "ERR $request "* | "ERR RECORD invalid "*) break ;; esac
+      fi
+      page=  # There was no reply, or a late one to some other request.
+    done
+    [[ $page == OK* ]] || break
+    lines=${page#*$'\n'} last=${page##*$'\n'}
+    printf %s "${lines%"$last"}" || return 1
+    if [[ $last == done ]]; then
+      [[ ${page%%$'\n'*} != *" disputed" ]] && return
+      echo "the flight is disputed, so its record may be wrong" >&2
+      return 1
+    fi
+    from=${last#next }
+  done
+  echo "the record stops short: ${page:-no reply}" >&2
+  return 1
+}
+```
+
+### Stopping it
+
+Ctrl-C or SIGTERM stops the server once it has answered the requests that it has read. Its exit code says why it stopped:
+
+| Code | Meaning |
+|-|-|
+| 0 | It was told to stop, and stopped cleanly. |
+| 1 | It failed for a reason that isn't below, such as that its port is in use. |
+| 2 | An option is wrong, or `--listen` is missing. |
+| 3 | Another server is using the data folder. |
+| 4 | The data is damaged. |
+
+## Before you connect a sensor
+
+**Use a new name for each flight and at every power-up,** such as `kite-7.boot-31`. There's no run id, so only the name keeps two runs apart. If a second run's message clashes with the first's, it's refused and the flight is disputed. If none that arrives does, the two runs merge unnoticed.
+
+**Have the sensor keep its own copy of the readings.** One start time that jumps forward is saved if nothing contradicts it yet, and can then make every later packet a conflict. The server doesn't keep those packets, and the flight is disputed for good.
+
+**Have the sensor round its own numbers,** to nine decimal places for times and three for tensions. The server never rounds, so one number with more places gets its whole packet refused. At 1,024 readings a second, a spacing of `0.0009765625` is `invalid spacing`, so send `0.000976563`.
+
+**If the sensor can't listen, have it pace a backlog at 200 packets a second or fewer,** since it never learns which ones were dropped. Over loopback on four cores, 3,600 full packets were all saved at up to 5,000 a second, but with no pause over 90% were lost. A radio link or a slower disk may take less, so try yours and check the count in `STATUS`.
 
 ## Keeping the flights safe
 
@@ -129,7 +157,7 @@ A request is one datagram, holding one line of words that ends with a newline. A
 
 - A **flight** is named by 1 to 64 letters, digits, `-`, `_` and `.`.
 - **Times** are seconds on the sensor's clock, from 0 to 4,000,000,000, with up to nine decimal places.
-- **Tensions** are newtons, within ±1,000,000,000, with up to three decimal places. No number is ever rounded.
+- **Tensions** are newtons, within ±1,000,000,000, with up to three decimal places.
 
 ### From the sensor
 
@@ -140,24 +168,20 @@ A request is one datagram, holding one line of words that ends with a newline. A
 
 Packets are numbered from 0, up to 2³² − 1, and each starts after the last reading of the one before. The reply is `stored` or `duplicate`, and comes once the message is on disk. A sensor that can listen should repeat a message until it gets one. One that can't should send `END` several times.
 
-**Use a new name for each flight and at every power-up,** such as `kite-7.boot-31`. There's no run id, so only the name keeps two runs apart. If a second run's message clashes with the first's, it's refused and the flight is disputed. If none that arrives does, the two runs merge unnoticed.
-
-**A sensor that can't listen should pace a backlog, at 200 packets a second or fewer,** since it never learns which ones were dropped. That was measured with 3,600 packets of 1,000 readings, over loopback on four cores, three times at each rate. All were saved at 200, 1,000 and 5,000 a second, but with no pause over 90% were lost. A radio link or a slower disk may take less, so try yours and check the count in `STATUS`.
-
 ### From the engineer
 
 A window is `from to`, and includes both. `to` may be `end`, and no window means the whole flight.
 
 | Request | Answer |
 |-|-|
-| `PEAK flight [window]` | `exact peak=N at=T`, or `unknown lower_bound=N at=T reason=R`, where R is `missing` or `conflict`. If no reading has arrived in the window, `N at=T` is `none`. |
+| `PEAK flight [window]` | `exact peak=N at=T`, or `unknown lower_bound=N at=T reason=R`, where R is `missing` or `conflict`. A tie goes to the earliest reading. If no reading has arrived in the window, `N at=T` is `none`. |
 | `RECORD flight [window]` | The flight's stage, and then a line for each reading (`time tension`) and each gap, in order of time. |
 | `GAPS flight [window]` | The same, with only the gaps, which name the packets to send again. |
 | `SPELLS flight limit release [window]` | The same as `GAPS`, with a line for each spell among the gaps. |
 | `LOAD flight,flight,… limit release [window]` | One verdict on the whole window of one or more flights, in one line. |
 | `STATUS flight` | The stage and the counts, as in `incomplete packets=2/3 readings=5`. A disputed flight's also says what disputed it. |
 
-A listing's last line is `done`, or `next T`. For the next page, ask again with T as `from`.
+A listing's last line is `done`, or `next T`. For the next page, ask again with T as `from`. If packets arrive between pages, each reading is still listed once, or else its gap is. A late packet can join spells, so list those again from the start.
 
 A **gap** is all the time between the readings on either side of the missing packets, since those could have had any rate. Until `END` arrives, the time after the highest-numbered packet is a gap too, shown as `packets=7..?`. After that, any last packets that are missing are in every window that runs to `end`.
 
@@ -177,7 +201,7 @@ Those are the times of its first and last readings, and its highest reading, the
 - `missing`: a gap lies directly before or after it, even outside the window.
 - `window`: the window cuts it short, since the reading directly before or after it is also above `release`.
 
-`LOAD` judges each flight in the same window on its own clock, so a spell never runs from one flight into another. It gives the first of these that applies:
+`LOAD` sees all of its flights at one moment. It judges each in the same window on its own clock, so a spell never runs from one flight into another. It gives the first of these that applies:
 
 | When | Answer |
 |-|-|
@@ -196,79 +220,47 @@ A list of more than 1,200 bytes, commas included, is `invalid list`. That's chec
 
 | Reason | Meaning |
 |-|-|
-| `invalid PART` | That part of the request is wrong. This reply names just the request's first word. |
+| `invalid PART` | That part of the request is wrong. This reply names just the request's first word. An invalid message isn't saved, and doesn't dispute its flight. |
 | `conflict` | The message can't be true along with the earlier ones. It reuses a number for other readings, is out of order in time, or disagrees with the count. It isn't saved. |
 | `no_such_flight` | Nothing has arrived under that name, or under one of a list's names. |
-| `busy` | 32 queries are already running. Ask again. The sensor never gets this. |
-| `down` | The disk failed, or the server is out of room or stopping. A message may or may not have been saved, so send it again. If it persists, the data may be damaged: see [Keeping the flights safe](#keeping-the-flights-safe). |
+| `busy` | 32 queries are already running. Ask again. With fewer, a short query may still wait behind long ones. The sensor never gets this. |
+| `down` | The disk failed, or the server is out of room or stopping. A message may or may not have been saved, so send it again. Even a conflict may have left no trace. If `down` persists, the data may be damaged: see [Keeping the flights safe](#keeping-the-flights-safe). |
 
 ## What's proved
 
-Here "true" and "real" refer to all the readings that the sensor took, at any rates, including those in lost packets. **A surge between two readings is never seen.** The rules about them suppose a **working sensor**: one that uses the name for just one run, numbers its packets from 0, starts each after the last reading of the one before, and gives the right count in `END`.
+Here "true" refers to all the readings that the sensor took, including those in lost packets. **A surge between two readings is never seen.** The rules about true readings suppose a **working sensor**, which uses a name for just one run, numbers its packets from 0, starts each after the last reading of the one before, and gives the right count in `END`.
 
-**Peaks**
-- **An exact peak is the true one.** It's a real reading at its true time, and no reading in the window is higher, even in the packets that never arrived.
-- **The reply says `exact` just when no missing packet could fall within the window** and the flight isn't disputed. So a complete flight is exact in every window, and a late packet settles a window once the packets around it are unbroken. For a window that runs to `end`, those include the last ones that `END` counts.
-- **Whichever version saved the flight,** an exact peak overlooks no packet that its `END` counts. Each has arrived, or is kept out of the window by one that has.
-- Exact or not, the reading given is the highest that's saved in the window, and the earliest of any that tie. It's `none` only if there are none. A refused packet's readings don't count.
-
-**The record and the gaps**
-- A page has each reading and each gap that belongs in it, once and in order of time, and nothing else. A reading's time is its packet's start, plus that packet's spacing for each reading before it.
-- A gap is a whole run of missing packets, and covers just the times at which they could be. The rates play no part.
-- For any window, each line is on this page or in the listing that's asked for next, and never in both. That listing always begins later. This supposes that no message arrives in between.
-
-**Spells and verdicts**
-- **`within` is never said if any flight in the list had a reading above the limit in the window,** even in a packet that never arrived.
-- **A list is `within` exactly if each of its flights, asked alone, is `within`.** So each really had a reading in the window.
-- **An exact spell is a whole spell of the real flight,** with its true ends and peak.
-- **`spells` and `seconds` are the window's true figures, totaled over the list,** and `min_spells` and `min_seconds` are never above them.
-- Whichever version saved the flights, the verdict and its figures are those that the table above gives for what's saved.
-- A list gets no verdict if the server hasn't heard of one of its flights. Otherwise it gets one, unless the reply is `invalid`, `busy` or `down`. When those are given is only tested.
-- **The order of the names never changes the verdict,** and a list of one flight gets that flight's own verdict.
-- A page of `SPELLS` has each spell and gap that belongs in it, once and in order, with the right ends, peak and reason, and nothing else. Each spell is on this page or in the listing that's asked for next, unchanged, and never in both. That too supposes that no message arrives in between.
-
-**Receiving**
-- **A working sensor never gets `conflict`,** whichever of its messages arrive and in any order, and all that's saved is part of its real flight. It can still get `invalid` or `down`.
-- A message is a duplicate exactly if it's saved already, and any other is a conflict exactly if it contradicts itself or a saved one. One that's neither is saved just as it was parsed, and no other packet or end is touched.
-- **Order and repeats make no difference.** A flight is disputed exactly if its messages contradict each other. If they don't, it holds all of them and nothing else. A message that got `invalid` doesn't count, and one that got `down` may not.
-- The conflict that disputes a flight is saved with the dispute, as that message's kind and number, and the stage that the flight really had just before it.
-- The sensor's message gets `OK` only after that very message has been accepted, and the store has reported a finished save. That it's then on disk is only tested.
-- Wherever a valid request is cut short, the parser refuses what's left.
-- **What's saved never makes a request invalid.** The parser sees only the datagram, and any request that it accepts gets a reply that names it in full, which an `invalid` reply doesn't.
-
-**Saved flights,** for every change, including any that's added later
-- No change alters or removes a packet or an end, or lifts a dispute. None disputes a flight without saving a first conflict, or sets or alters one at any other time. These are also checked on every write.
-- No change makes a flight's packets disagree with each other or with its end. Its counts of packets and readings are always those of its saved packets. So a status or a listing says `complete` exactly if the flight has its end and every packet, and isn't disputed.
-
-**Panics**
-- No index, sum or range check in the server's own code can fail, apart from those on the totals of packets, readings, spells and `seconds`. The protocol's limits keep those in range, but that isn't proved.
+- **An exact peak is the true one, at its true time.** A peak is exact just when no missing packet could fall within the window and the flight isn't disputed. Otherwise the lower bound is the highest saved reading in the window.
+- **`within` is never said if a listed flight had a true reading above the limit in the window.** A verdict is the one that the table above gives, in any order of the names, so a list is `within` exactly if each of its flights is.
+- **An exact spell is a whole true spell.** `spells` and `seconds` are the window's true figures, and `min_spells` and `min_seconds` are never above them.
+- **A listing has each of its readings, gaps and spells once, in order of time, and nothing else.** That holds across pages, if no message arrives between them.
+- **A working sensor never gets `conflict`, and order and repeats make no difference.** A flight is disputed exactly if its messages contradict each other, and otherwise it holds all of them. A message that got `invalid` doesn't count, and one that got `down` may not.
+- **A message gets `OK` only after the store has reported it saved.** A dispute is saved with its first conflict, and no change alters or removes either, or a packet or an end. A flight's counts are right, and it's `complete` exactly if it has its end and every packet, and isn't disputed.
+- **A valid request is refused if it's cut short anywhere,** and what's saved never makes a request `invalid`.
+- **No index, sum or range check in the server's own code can fail,** apart from those on the totals of packets, readings, spells and `seconds`. The protocol's limits keep those in range, but that isn't proved.
 
 ### Where the proofs stop
-- They take the store's word for what it holds, and for when a save has finished. They don't rely on the index of start times, which only makes a query faster.
+- They take the store's word for what it holds, and for when a save has finished.
 - They cover the calls that return, and don't rule out a panic in a library.
 - Most suppose that a flight's packets are in order, below its count, and rightly counted. That's proved of a new data folder and of each change, and every earlier version had the same rules, but it isn't checked when a folder is opened.
-- They begin with a parsed request, and end with the readings, gaps, spells and counts that go into a reply. Of the reply's words, they cover only the request that it names, a confirmation's `OK`, a peak's `exact`, a verdict's `within` and a stage's `complete`.
+- They begin with a parsed request, and end with the readings, gaps, spells and counts that go into a reply. Of its words, they cover only the request that it names, a confirmation's `OK`, a peak's `exact`, a verdict's `within` and a stage's `complete`.
 
 ## What's only tested
 
-- Parsing a request's words and numbers, handing a query to the right code, and the wording of replies, including a status's `first_conflict` and `was`, a page's `next` or `done`, and the limit of 1,400 bytes.
-- Splitting a list into its names, refusing one that's too long or repeats a name, and that `LOAD` sees all of its flights at one moment.
-- That confirmed messages survive crashes, power failures and disk faults, that a dispute and its first conflict survive a power failure, and that packets can arrive at the same time.
-- That a request still gets its reply if the disk can't be read or the server is stopping, and which of `busy` and `down` that is.
-- That if packets arrive between a listing's pages, each reading is still listed once, or else its gap is. There's no such promise for spells, since a late packet can join them, so list those again from the start.
-- That the store behaves as the proofs assume. Random flights are compared with plain models, both in memory and through the whole server, on a simulated disk that loses power.
-- That data from earlier versions opens. test/old_data.stet runs the built server on folders that two of them wrote.
-- That the `record` helper prints every line once and in order, or else fails, even if replies are lost, late or repeated, and that it fails for a disputed flight. That `ask` sends any request that fits in a datagram, whole. test/readme.stet runs both as they're written above.
-- That a backup restores a flight with its dispute, and that an unfinished backup or restore replaces nothing. test/backup.stet runs the commands as they're written above. What the log says of damage was only seen by hand.
-- That a query reads only its window's packets and their neighbors.
-- An hour's flight at 1,000 readings a second goes through the built server in test/run.stet. By hand, a day's flight at that rate took 20 to 30 s to load and about 60 MB of memory, and its peak took about 1 s, or 2 s if the pull was noisy. With up to 43 million spells, `LOAD` took 1.1 to 1.8 times as long as `PEAK`, a page of `SPELLS` that read the whole day took up to 1.5 times as long, and neither took more memory.
-- A list of 300 flights, of exactly 1,200 bytes, goes through test/run.stet too. By hand, `LOAD` of 20 flights of a day each took 18 to 22 s, in a server that held under 140 MB, and a sensor's packets were meanwhile confirmed within 6 ms.
+- Requests are parsed and handed to the right code, and replies are worded as above, within 1,400 bytes. That includes a list's names and limit, and when the reply is `busy` or `down`.
+- Confirmed messages and disputes survive crashes, power failures, disk faults and shutdowns, and data from earlier versions opens.
+- Answers stay right while packets arrive at once, during a `LOAD`, or between a listing's pages.
+- The store behaves as the proofs suppose, since random flights get the same answers as plain models give. A query reads only its window's packets and their neighbors.
+- The built server handles an hour's flight at 1,000 readings a second, and a list of 1,200 bytes.
+- This page's example requests, helpers, backup commands and exit codes work as shown, and `record` copes with replies that are lost, late or repeated. What the log says of damage was only seen by hand.
 
 ## How it's built
 
-- **packets.stet** places readings in time, **timeline.stet** finds gaps, and **peaks.stet** finds and judges a peak.
-- **spells.stet** finds spells, and **verdicts.stet** counts them and judges a window of one or more flights.
+The code is in src/:
+- **main.stet** owns the socket, and **talk.stet** takes one datagram to its reply. **protocol.stet** parses requests, and **replies.stet** words every reply.
 - **state.stet** has the saved tables, and decides whether to accept a message.
-- **queries.stet**, **listings.stet** and **pages.stet** answer the engineer, and **protocol.stet** parses requests.
-- **talk.stet** takes one datagram to its reply, and **main.stet** owns the socket.
-- **state_claims.stet**, **gaps.stet**, **charts.stet** and **src/proofs/** hold terms and lemmas for the claims, and never run.
+- **queries.stet** hands each question to **peaks.stet**, **listings.stet** or **verdicts.stet**, which walk a flight's packets.
+- Those walks use **packets.stet** to place readings in time, **timeline.stet** to find gaps, **spells.stet** to find spells, and **pages.stet** to fill a page.
+- **state_claims.stet**, **gaps.stet**, **charts.stet** and **proofs/** hold terms and lemmas for the claims, and never run.
+
+A module's own tests are beside it, in a .tests file. **src/scenes/** tests the whole server on a simulated network and disk, **src/models/** compares its answers with plain models, and **src/helpers/** has what the tests share. The scripts in **test/** run the built server. To check everything, run `stet prove --thorough` and `stet test --thorough --scripts`.
